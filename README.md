@@ -1,0 +1,2 @@
+# Knot Crossing Form
+A full-screen terminal form for entering a knot diagram, crossing by crossing.

@@ -1,0 +1,81 @@
+// Draws the table of crossings, and a picture of the one at the cursor.
+import extra/term_ui as ui
+import extra/tui { Frame, Style }
+import ./crossing { Place }
+import ./form { Column, Form, under_column }
+
+const columns = [
+  ui.TableColumn { title: "#", width: :fit, align: :right },
+  ui.TableColumn { title: " 1st", width: :fit, align: :right },
+  ui.TableColumn { title: " 2nd", width: :fit, align: :right },
+  ui.TableColumn { title: " 3rd", width: :fit, align: :right },
+  ui.TableColumn { title: " 4th", width: :fit, align: :right },
+  ui.TableColumn { title: "Under", width: :fixed(7) },
+]
+
+// Returns the row that's selected, which a click or the wheel may have changed.
+pub fn show(form: Form) -> Size {
+  selected = ui.table_list(
+    "crossings",
+    columns,
+    form.crossings.size + 1,
+    form.row,
+    takes_focus: false,
+    (row, column) => {
+      if Column.of(column - 1) is some(entry) {
+        cell(form, row, entry)
+      } else {
+        ui.label("{row + 1}", style: Style { dim: true }, align: :right)
+      }
+    },
+  )
+
+  ui.separator()
+  ui.canvas(height: :fixed(5), (edit frame) => draw_crossing(edit frame, form))
+  selected
+}
+
+fn cell(form: Form, row: Size, column: Column) {
+  style = Style { reverse: row == form.row and column == form.column }
+  if Place.of(column) is some(place) {
+    return ui.label(entry_text(form, row, place), style: style, align: :right)
+  }
+
+  text = match form.crossing_at(row).under {
+    :first_and_third => "1st+3rd"
+    :second_and_fourth => "2nd+4th"
+  }
+
+  ui.label(text, style: style)
+}
+
+fn entry_text(form: Form, row: Size, place: Place) -> Text {
+  if row == form.row and place == form.column and form.typed is some(label) { return "{label}_" }
+  if form.crossing_at(row).strands[place] is some(label) { "{label}" } else { "·" }
+}
+
+// The first strand is at the bottom, and the one that passes underneath has a gap, as in a sketch.
+fn draw_crossing(edit frame: Frame, form: Form) {
+  middle = frame.columns / 2
+  is_upright_under = form.crossing_at(form.row).under.has(0)
+  frame.put(middle, 1, "│", Style {})
+  frame.put(middle - 4, 2, if is_upright_under { "─────────" } else { "─── │ ───" }, Style {})
+  frame.put(middle, 3, "│", Style {})
+  frame.put(middle + 3, 3, "↺", Style { dim: true })
+
+  for place in 0..4 {
+    text = entry_text(form, form.row, place)
+    width = text.char_count()
+    (column, row) = match place {
+      0 => (middle - width / 2, 4)
+      1 => (middle + 6, 2)
+      2 => (middle - width / 2, 0)
+      else => (middle - 5 - width, 2)
+    }
+
+    frame.put(column, row, text, Style {
+      bold: place == form.column,
+      underline: place == form.column,
+    })
+  }
+}

@@ -1,0 +1,49 @@
+// What the screen shows, and what each key does.
+import extra/term_ui as ui
+import extra/tui { Key, Style }
+import ./app { App }
+import ./form_view
+
+const form_width = 36
+
+// This runs again after every key, so the state may only change inside a handler.
+pub fn show(edit app: App) {
+  ui.intercept_keys(event => event is :key(key, mods) and press(edit app, key, mods))
+  ui.panel("Crossings, counterclockwise", width: :fixed(form_width), height: :fill, () => {
+    row = form_view.show(app.form)
+    if row != app.form.row { app.change_form(form => form.move_to(row, form.column)) }
+  })
+
+  if app.notice.is_empty() {
+    ui.label("0-9 label  Space next  u under  q quit", style: Style { dim: true })
+  } else {
+    ui.label(app.notice, style: Style { bold: true })
+  }
+}
+
+// Returns whether the key means anything.
+fn press(edit app: App, key: Key, mods: tui.Mods) -> Bool {
+  app.notice.clear()
+  if key is :tab and mods is :shift {
+    app.change_form(form => form.previous())
+    return true
+  }
+
+  if mods is not :plain { return false }
+  match key {
+    :char(char) if char.to_digit(10) is some(digit) => app.type_digit(digit)
+    :char(' ') | :enter | :tab | :right => app.change_form(form => form.next())
+    :left => app.change_form(form => form.previous())
+    :up => app.change_form(form => form.move_to(form.row - 1, form.column))
+    :down => app.change_form(form => form.move_to(form.row + 1, form.column))
+    :home => app.change_form(form => form.move_to(0, 0))
+    :end => app.change_form(form => form.move_to(Int.max_value(), 0))
+    :backspace => app.change_form(form => form.backspace())
+    :delete => app.change_form(form => form.clear_entry())
+    :char('u') => app.change_form(form => form.switch_under())
+    :char('q') => ui.quit()
+    else => return false
+  }
+
+  true
+}
