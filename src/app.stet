@@ -1,15 +1,22 @@
 // The state of the interface, and what the user can do to it.
 import ./form { Form }
+import ./report { Line }
 
 pub type App {
   pub readonly form: Form = Form.new(),
+  // The view runs several times for each key, so this is only worked out when a crossing changes.
+  pub readonly report: Frozen<List<Line>>,
   // A line that's shown until the next key.
   pub notice: Text = "",
 }
 
-pub fn App.new() -> App { App {} }
+pub fn App.new() -> App { App { report: Frozen.of(report.lines([])) } }
 
-pub fn App.change_form<E>(edit self, change: fn(edit Form) fails E) { change(edit @form) }
+pub fn App.change_form<E>(edit self, change: fn(edit Form) fails E) {
+  before = copy @form.crossings
+  change(edit @form)
+  if @form.crossings != before { @report = Frozen.of(report.lines(@form.crossings)) }
+}
 
 pub fn App.type_digit(edit self, digit: Int) {
   require 0 <= digit <= 9

@@ -3,15 +3,27 @@ import extra/term_ui as ui
 import extra/tui { Key, Style }
 import ./app { App }
 import ./form_view
+import ./report { Line, Tone }
 
 const form_width = 36
+const scroll_rows = 8
+
+table style_of(tone: Tone) -> Style {
+  :heading => Style { color: :cyan, bold: true }
+  :plain   => Style {}
+  :muted   => Style { dim: true }
+}
 
 // This runs again after every key, so the state may only change inside a handler.
 pub fn show(edit app: App) {
   ui.intercept_keys(event => event is :key(key, mods) and press(edit app, key, mods))
-  ui.panel("Crossings, counterclockwise", width: :fixed(form_width), height: :fill, () => {
-    row = form_view.show(app.form)
-    if row != app.form.row { app.change_form(form => form.move_to(row, form.column)) }
+  ui.row(height: :fill, () => {
+    ui.panel("Crossings, counterclockwise", width: :fixed(form_width), () => {
+      row = form_view.show(app.form)
+      if row != app.form.row { app.change_form(form => form.move_to(row, form.column)) }
+    })
+
+    ui.panel("Diagram", width: :fill, padding: (1, 0), () => show_report(app.report.value))
   })
 
   if app.notice.is_empty() {
@@ -19,6 +31,14 @@ pub fn show(edit app: App) {
   } else {
     ui.label(app.notice, style: Style { bold: true })
   }
+}
+
+fn show_report(lines: [Line]) {
+  ui.scroll_list("report", lines.size, takes_focus: false, index => {
+    line = lines[index]
+    if line.tone is :heading and index > 0 { ui.label("") }
+    ui.text(line.text, style: style_of(line.tone))
+  })
 }
 
 // Returns whether the key means anything.
@@ -41,6 +61,8 @@ fn press(edit app: App, key: Key, mods: tui.Mods) -> Bool {
     :backspace => app.change_form(form => form.backspace())
     :delete => app.change_form(form => form.clear_entry())
     :char('u') => app.change_form(form => form.switch_under())
+    :page_up => ui.scroll_by("report", -scroll_rows)
+    :page_down => ui.scroll_by("report", scroll_rows)
     :char('q') => ui.quit()
     else => return false
   }

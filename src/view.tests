@@ -56,3 +56,23 @@ test "a label that's too large is refused" {
   expect after("9223372036854775808").screen.contains("too large")
   expect entered("9223372036854775807 ")[0].strands[0] == Int.max_value()
 }
+
+test "loops and regions are traced as the crossings come" {
+  var window = after("1 4 2 5 3 6 4 1 ")
+  expect window.screen.contains("Loops: 0 closed, 2 open")
+  expect window.screen.contains("… 2 → 1 → 6 …")
+  expect window.screen.contains("Regions: 1 closed, 1 open")
+  expect window.screen.contains("loose ends 3 6 2 5")
+
+  window.press("5 2 6 3 ")
+  expect window.screen.contains("1 → 2 → 3 → 4 → 5 → 6 → 1")
+  expect window.screen.contains("Regions: 5 closed, 0 open")
+}
+
+test "Page Down reaches the end of a long report" {
+  kinks = List.filled_by(30, index => "{2 * index} {2 * index} {2 * index + 1} {2 * index + 1} ")
+  var window = after(kinks.join(""))
+  expect not window.screen.contains("30 separate pieces")
+  window.press("\x1b[6~".repeat(10))
+  expect window.screen.contains("30 separate pieces")
+}

@@ -1,0 +1,51 @@
+// A diagram with its labels taken off: which ends are joined, and which pass underneath. All that's
+// computed about a diagram starts from here, so none of it can depend on the numbering.
+import ./crossing { Crossing, Label, Place, Under }
+
+// Where a strand meets a crossing. Crossing c has the ends 4c to 4c + 3, one for each place.
+pub type End = Size
+
+pub fn end_at(crossing: Size, place: Place) -> End { 4 * crossing + place }
+pub fn crossing_of(end: End) -> Size { end / 4 }
+pub fn place_of(end: End) -> Place { end % 4 }
+
+// The next end counterclockwise around the same crossing.
+pub fn turned(end: End) -> End { end - end % 4 + (end + 1) % 4 }
+
+// The end that's straight across the same crossing.
+pub fn opposite(end: End) -> End { end - end % 4 + (end + 2) % 4 }
+
+pub fn label_at(crossings: [Crossing], end: End) -> Label? {
+  crossings[crossing_of(end)].strands[place_of(end)]
+}
+
+// Returns the ends that have each label, in the order of the form.
+pub fn ends_by_label(crossings: [Crossing]) -> Map<Label, List<End>> {
+  var ends = Map<Label, List<End>>()
+  for end in 0..4 * crossings.size {
+    if label_at(crossings, end) is some(label) { ends.get_or_insert(label, []).push(end) }
+  }
+
+  ends
+}
+
+pub type Wiring {
+  // The other end of each end's strand. An end that's joined to nothing is loose, and its own mate.
+  pub readonly mates: List<End>,
+  pub readonly unders: List<Under>,
+}
+
+// Two ends are joined if they're the only two with their label.
+pub fn Wiring.of(crossings: [Crossing]) -> Wiring {
+  ends = ends_by_label(crossings)
+  mates: List<End> = List.filled_by(4 * crossings.size, end => {
+    label = label_at(crossings, end) else return end
+    [first, second] = ends[label] else return end
+    if end == first { second } else { first }
+  })
+
+  Wiring { mates, unders: crossings.map(crossing => crossing.under) }
+}
+
+pub fn Wiring.crossing_count(self) -> Size { @unders.size }
+pub fn Wiring.is_loose(self, end: End) -> Bool { @mates[end] == end }
