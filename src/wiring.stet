@@ -49,3 +49,16 @@ pub fn Wiring.of(crossings: [Crossing]) -> Wiring {
 
 pub fn Wiring.crossing_count(self) -> Size { @unders.size }
 pub fn Wiring.is_loose(self, end: End) -> Bool { @mates[end] == end }
+
+pub fn Wiring.has_loose_end(self) -> Bool {
+  any end in 0..@mates.size { @mates[end] == end }
+}
+
+// Returns the wiring without the strands at these ends.
+pub fn Wiring.cut(self, is_cut: fn(End) -> Bool) -> Wiring {
+  mates: List<End> = List.filled_by(@mates.size, end => {
+    if is_cut(end) or is_cut(@mates[end]) { end } else { @mates[end] }
+  })
+
+  Wiring { mates, unders: @unders }
+}
