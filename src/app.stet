@@ -1,21 +1,31 @@
 // The state of the interface, and what the user can do to it.
+import ./crossing { Crossing }
 import ./form { Form }
+import ./mistakes { Mistakes }
 import ./report { Line }
+
+// What's known about the diagram in the form.
+pub data Findings { mistakes: Mistakes, report: List<Line> }
+
+fn examine(crossings: [Crossing]) -> Frozen<Findings> {
+  found = mistakes.find(crossings)
+  Frozen.of(Findings { report: report.lines(crossings, found), mistakes: found })
+}
 
 pub type App {
   pub readonly form: Form = Form.new(),
   // The view runs several times for each key, so this is only worked out when a crossing changes.
-  pub readonly report: Frozen<List<Line>>,
+  pub readonly findings: Frozen<Findings>,
   // A line that's shown until the next key.
   pub notice: Text = "",
 }
 
-pub fn App.new() -> App { App { report: Frozen.of(report.lines([])) } }
+pub fn App.new() -> App { App { findings: examine([]) } }
 
 pub fn App.change_form<E>(edit self, change: fn(edit Form) fails E) {
   before = copy @form.crossings
   change(edit @form)
-  if @form.crossings != before { @report = Frozen.of(report.lines(@form.crossings)) }
+  if @form.crossings != before { @findings = examine(@form.crossings) }
 }
 
 pub fn App.type_digit(edit self, digit: Int) {

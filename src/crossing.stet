@@ -20,3 +20,6 @@ pub fn Crossing.switch(edit self) {
     :second_and_fourth => :first_and_third
   }
 }
+
+// Reads the strands the other way round, from the same first one. The same two pass underneath.
+pub fn Crossing.reverse(edit self) { @strands.swap(1, 3) }

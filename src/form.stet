@@ -60,6 +60,11 @@ pub fn Form.switch_under(edit self) {
   @change_crossing(crossing => crossing.switch())
 }
 
+pub fn Form.reverse_crossing(edit self) {
+  @enter_typed()
+  @change_crossing(crossing => crossing.reverse())
+}
+
 pub fn Form.next(edit self) {
   @enter_typed()
   if @column < under_column { @column += 1 } else { @move_to(@row + 1, 0) }

@@ -3,9 +3,11 @@ import extra/term_ui as ui
 import extra/tui { Frame, Style }
 import ./crossing { Place }
 import ./form { Column, Form, under_column }
+import ./mistakes { Mistakes }
+import ./wiring { end_at }
 
 const columns = [
-  ui.TableColumn { title: "#", width: :fit, align: :right },
+  ui.TableColumn { title: "  #", width: :fit, align: :right },
   ui.TableColumn { title: " 1st", width: :fit, align: :right },
   ui.TableColumn { title: " 2nd", width: :fit, align: :right },
   ui.TableColumn { title: " 3rd", width: :fit, align: :right },
@@ -14,7 +16,7 @@ const columns = [
 ]
 
 // Returns the row that's selected, which a click or the wheel may have changed.
-pub fn show(form: Form) -> Size {
+pub fn show(form: Form, found: Mistakes) -> Size {
   selected = ui.table_list(
     "crossings",
     columns,
@@ -23,7 +25,9 @@ pub fn show(form: Form) -> Size {
     takes_focus: false,
     (row, column) => {
       if Column.of(column - 1) is some(entry) {
-        cell(form, row, entry)
+        cell(form, found, row, entry)
+      } else if found.likely_crossings().has(row) {
+        ui.label("?{row + 1}", style: Style { color: :yellow, bold: true }, align: :right)
       } else {
         ui.label("{row + 1}", style: Style { dim: true }, align: :right)
       }
@@ -35,10 +39,13 @@ pub fn show(form: Form) -> Size {
   selected
 }
 
-fn cell(form: Form, row: Size, column: Column) {
+// Marks are in the text as well as its color, for terminals that have no colors.
+fn cell(form: Form, found: Mistakes, row: Size, column: Column) {
   style = Style { reverse: row == form.row and column == form.column }
   if Place.of(column) is some(place) {
-    return ui.label(entry_text(form, row, place), style: style, align: :right)
+    entry = entry_text(form, row, place)
+    if not found.blames(end_at(row, place)) { return ui.label(entry, style: style, align: :right) }
+    return ui.label("!{entry}", style: Style { ..style, color: :red, bold: true }, align: :right)
   }
 
   text = match form.crossing_at(row).under {

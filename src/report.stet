@@ -1,12 +1,14 @@
 // Puts what's known about a diagram into words.
 import ./crossing { Crossing }
+import ./flatness { Blocked }
+import ./mistakes { Mistakes }
 import ./tracing
-import ./wiring { End, Wiring, label_at, opposite }
+import ./wiring { End, Wiring, crossing_of, label_at, opposite }
 
-pub type Tone = heading | plain | muted
+pub type Tone = heading | plain | muted | good | hint | bad
 pub data Line { text: Text, tone: Tone = :plain }
 
-pub fn lines(crossings: [Crossing]) -> List<Line> {
+pub fn lines(crossings: [Crossing], found: Mistakes) -> List<Line> {
   if crossings.is_empty() {
     return [
       Line { text: "Number the strands of your sketch, with a new number after each crossing." },
@@ -15,7 +17,64 @@ pub fn lines(crossings: [Crossing]) -> List<Line> {
   }
 
   joined = Wiring.of(crossings)
-  loop_lines(crossings, joined) + region_lines(crossings, joined)
+  verdict = if flatness.is_finished(joined) {
+    [Line { text: "Finished: it can be drawn on a sphere.", tone: :good }]
+  } else if found.is_empty() {
+    [Line { text: "Not finished, and flat so far." }] + missing_lines(crossings)
+  } else {
+    mistake_lines(crossings, found) + missing_lines(crossings)
+  }
+
+  drawn = joined.cut(end => found.blames(end))
+  verdict + loop_lines(crossings, joined) + region_lines(crossings, drawn)
+}
+
+fn mistake_lines(crossings: [Crossing], found: Mistakes) -> List<Line> {
+  var lines: List<Line> = [Line { text: "This can't be a flat drawing.", tone: :bad }]
+  if not found.reversed.is_empty() {
+    text = "? Was crossing {numbers(found.reversed, " or ")} read clockwise? It fits reversed (r)."
+    lines.push(Line { text, tone: :hint })
+  } else if not found.suspects.is_empty() {
+    text = "? The rest fit without crossing {numbers(found.suspects, " or ")}."
+    lines.push(Line { text, tone: :hint })
+  }
+
+  for overused in found.overused {
+    places = numbers(overused.ends.map(end => crossing_of(end)), ", ")
+    text = "! Strand {overused.label} is used {overused.ends.size} times, at crossings {places}."
+    lines.push(Line { text, tone: :bad })
+  }
+
+  lines + found.blocked.map(strand => Line { text: blocked_text(crossings, strand), tone: :bad })
+}
+
+fn blocked_text(crossings: [Crossing], strand: Blocked) -> Text {
+  label = label_text(crossings, strand.first)
+  (from, to) = (crossing_of(strand.first) + 1, crossing_of(strand.second) + 1)
+  reason = match strand.obstacle {
+    :different_regions => "would have to cross another"
+    :odd_loose_ends => "would shut in an odd number of ends"
+  }
+
+  "! Strand {label}, from crossing {from} to {to}, {reason}."
+}
+
+fn missing_lines(crossings: [Crossing]) -> List<Line> {
+  var lines = List<Line>()
+  used_once = wiring.ends_by_label(crossings)
+    .filter_map((label, ends) => if ends.size == 1 { label } else { none })
+  if not used_once.is_empty() {
+    lines.push(Line { text: "Used only once: {used_once.sorted().map(n => "{n}").join(" ")}" })
+  }
+
+  with_blanks = List
+    .filled_by(crossings.size, index => index)
+    .filter(index => crossings[index].strands.has(none))
+  if not with_blanks.is_empty() {
+    lines.push(Line { text: "Still blank at crossing {numbers(with_blanks, ", ")}" })
+  }
+
+  lines
 }
 
 fn loop_lines(crossings: [Crossing], joined: Wiring) -> List<Line> {
@@ -56,6 +115,15 @@ fn region_lines(crossings: [Crossing], drawn: Wiring) -> List<Line> {
 
 fn heading(text: Str) -> Line { Line { text, tone: :heading } }
 
+// The form numbers its crossings from 1.
+fn numbers(indexes: [Int], separator: Str) -> Text {
+  indexes.map(index => "{index + 1}").join(separator)
+}
+
 fn labels(crossings: [Crossing], ends: [End]) -> List<Text> {
-  ends.map(end => if label_at(crossings, end) is some(label) { "{label}" } else { "·" })
+  ends.map(end => label_text(crossings, end))
+}
+
+fn label_text(crossings: [Crossing], end: End) -> Text {
+  if label_at(crossings, end) is some(label) { "{label}" } else { "·" }
 }

@@ -12,6 +12,9 @@ table style_of(tone: Tone) -> Style {
   :heading => Style { color: :cyan, bold: true }
   :plain   => Style {}
   :muted   => Style { dim: true }
+  :good    => Style { color: :green, bold: true }
+  :hint    => Style { color: :yellow }
+  :bad     => Style { color: :red }
 }
 
 // This runs again after every key, so the state may only change inside a handler.
@@ -19,15 +22,15 @@ pub fn show(edit app: App) {
   ui.intercept_keys(event => event is :key(key, mods) and press(edit app, key, mods))
   ui.row(height: :fill, () => {
     ui.panel("Crossings, counterclockwise", width: :fixed(form_width), () => {
-      row = form_view.show(app.form)
+      row = form_view.show(app.form, app.findings.mistakes)
       if row != app.form.row { app.change_form(form => form.move_to(row, form.column)) }
     })
 
-    ui.panel("Diagram", width: :fill, padding: (1, 0), () => show_report(app.report.value))
+    ui.panel("Diagram", width: :fill, padding: (1, 0), () => show_report(app.findings.report))
   })
 
   if app.notice.is_empty() {
-    ui.label("0-9 label  Space next  u under  q quit", style: Style { dim: true })
+    ui.label("0-9 label  Space next  u under  r reverse  q quit", style: Style { dim: true })
   } else {
     ui.label(app.notice, style: Style { bold: true })
   }
@@ -61,6 +64,7 @@ fn press(edit app: App, key: Key, mods: tui.Mods) -> Bool {
     :backspace => app.change_form(form => form.backspace())
     :delete => app.change_form(form => form.clear_entry())
     :char('u') => app.change_form(form => form.switch_under())
+    :char('r') => app.change_form(form => form.reverse_crossing())
     :page_up => ui.scroll_by("report", -scroll_rows)
     :page_down => ui.scroll_by("report", scroll_rows)
     :char('q') => ui.quit()

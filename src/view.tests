@@ -17,6 +17,12 @@ fn Window.press(edit self, keys: Str) {
   @screen = frame.text()
 }
 
+// Returns whether the right-hand panel has this text, wherever its lines wrap.
+fn Window.reports(self, text: Str) -> Bool {
+  rows = @screen.lines().filter_map(line => line.cut_text("││").1)
+  rows.join(" ").replace("│", " ").replace("┃", " ").words().list().join(" ").contains(text)
+}
+
 fn after(keys: Str) -> Window {
   var window = Window { app: App.new(), session: ui.Session.new((80, 24)) }
   window.press(keys)
@@ -75,4 +81,30 @@ test "Page Down reaches the end of a long report" {
   expect not window.screen.contains("30 separate pieces")
   window.press("\x1b[6~".repeat(10))
   expect window.screen.contains("30 separate pieces")
+}
+
+test "it says what's missing from an unfinished diagram" {
+  window = after("1 4 2 5 3 6 4 ")
+  expect window.reports("flat so far. Used only once: 1 2 3 5 6 Still blank at crossing 2")
+}
+
+test "a label's third use is pointed out" {
+  window = after("1 4 2 5 3 6 4 1 5 2 6 1 ")
+  expect window.reports("Strand 1 is used 3 times, at crossings 1, 2, 3. Used only once: 3")
+  expect window.screen.count("!1 ") == 3
+}
+
+test "an impossible entry is pointed out before its crossing is complete" {
+  window = after("1 2 1 ")
+  expect window.reports("Strand 1, from crossing 1 to 1, would shut in an odd number of ends.")
+  expect window.screen.contains("?1   !1    2   !1")
+}
+
+test "a crossing that was read clockwise is pointed out, and r mends it" {
+  var window = after("1 5 2 4 3 6 4 1 5 2 6 3 ")
+  expect window.reports("can't be a flat drawing. ? Was crossing 1 read clockwise?")
+  expect not window.reports("Finished")
+
+  window.press("{home}r")
+  expect window.reports("Finished") and not window.screen.contains("!")
 }
