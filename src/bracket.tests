@@ -1,0 +1,73 @@
+import ./crossing { Crossing }
+import ./samples { Twist, closed_braid, diagram }
+
+fn written(code: Str) -> Text { of(Wiring.of(diagram(code))).text() }
+
+expect written("1 1 2 2") == "-A^3"
+expect written("1 2 2 1") == "-A^-3"
+expect written(samples.hopf_link) == "-A^4 - A^-4"
+expect written(samples.left_trefoil) == "A^7 - A^3 - A^-5"
+expect written(samples.figure_eight) == "A^8 - A^4 + 1 - A^-4 + A^-8"
+expect written(samples.borromean_rings) == "-A^12 + 3A^8 - 2A^4 + 4 - 2A^-4 + 3A^-8 - A^-12"
+
+// The definition, worked out from the labels: the sum over all states of A^(a - b) d^(loops - 1).
+fn state_sum(crossings: [Crossing]) -> Map<Int, Int> {
+  var total = Map<Int, Int>()
+  for state in 0..1 << crossings.size {
+    var power = 0, arcs = List<(Int, Int)>()
+    for index, crossing in crossings {
+      [some(a), some(b), some(c), some(d)] = crossing.strands else panic("it has a blank")
+      is_first_way = ((state >> index) & 1) == 1
+      arcs.extend(if is_first_way { [(a, b), (c, d)] } else { [(b, c), (d, a)] })
+      power += if is_first_way == (crossing.under is :first_and_third) { 1 } else { -1 }
+    }
+
+    // This expands d^k, where d is -A^2 - A^-2, by the binomial theorem.
+    k = count_loops(arcs) - 1
+    var term = if k % 2 == 0 { 1 } else { -1 }
+    for j in 0..=k {
+      total.get_or_insert(power + 2 * k - 4 * j, 0) += term
+      term = term * (k - j) / (j + 1)
+    }
+  }
+
+  total
+}
+
+fn count_loops(take arcs: List<(Int, Int)>) -> Int {
+  var loops = 0
+  while arcs.pop() is some((kept, renamed)) {
+    if kept == renamed { loops += 1 }
+    for edit arc in arcs {
+      if arc.0 == renamed { arc.0 = kept }
+      if arc.1 == renamed { arc.1 = kept }
+    }
+  }
+
+  loops
+}
+
+test "it equals the sum over all states" (twists: List<Twist>) {
+  if twists.is_empty() { return }
+  crossings = closed_braid(twists.first_items(9))
+  var expected = polynomial.zero()
+  for power, coefficient in state_sum(crossings) {
+    expected.add_multiple(polynomial.one(), coefficient, power)
+  }
+
+  expect of(Wiring.of(crossings)) == expected
+}
+
+test "the most separate kinks give (-A^3)^24 d^23, whose coefficients are binomial" {
+  kinks = List.filled_by(24, i => Crossing { strands: [2 * i, 2 * i, 2 * i + 1, 2 * i + 1] })
+  bracket = of(Wiring.of(kinks))
+  expect bracket.written_terms().size == 24
+  expect bracket.coefficient(118) == -1 and bracket.coefficient(74) == -1_352_078
+}
+
+test "the coefficients of a large alternating diagram add up to its determinant" {
+  // The determinant of this Turk's head is the 24th Lucas number, less 2.
+  twists = List.filled_by(24, i => Twist { lane: i % 2, is_positive: i % 2 == 0 })
+  bracket = of(Wiring.of(closed_braid(twists)))
+  expect List.filled_by(201, i => bracket.coefficient(i - 100).abs()).sum() == 103_680
+}

@@ -1,0 +1,60 @@
+// Polynomials in A, with whole coefficients and with powers that may be negative.
+
+// `terms` maps each power to its coefficient.
+pub type Polynomial { terms: Map<Int, Int> = Map() }
+  // So equal polynomials have the same terms.
+  claim every _, coefficient in @terms { coefficient != 0 }
+
+pub fn zero() -> Polynomial { Polynomial {} }
+pub fn one() -> Polynomial { Polynomial { terms: Map.of_pairs([(0, 1)]) } }
+
+pub fn Polynomial.coefficient(self, power: Int) -> Int { @terms.get(power) else 0 }
+
+// Adds `other` times `factor` times A to the power `shift`.
+pub fn Polynomial.add_multiple(edit self, other: Polynomial, factor: Int, shift: Int) {
+  for power, coefficient in other.terms {
+    sum = @coefficient(power + shift) + factor * coefficient
+    if sum == 0 { _ = @terms.swap_remove(power + shift) } else { @terms[power + shift] = sum }
+  }
+}
+
+// Returns the polynomial with 1/A in place of A.
+pub fn Polynomial.mirrored(self) -> Polynomial {
+  var mirror = Polynomial {}
+  for power, coefficient in @terms { mirror.terms[-power] = coefficient }
+  mirror
+}
+
+// Returns the terms as they're written, the highest power first, as in "A^7", "- 2A" and "+ 1".
+pub fn Polynomial.written_terms(self) -> List<Text> {
+  if @terms.is_empty() { return ["0"] }
+  var written = List<Text>()
+  for power in @terms.keys().sorted().reversed() {
+    coefficient = @terms[power]
+    sign = match (written.is_empty(), coefficient < 0) {
+      (true, false) => ""
+      (true, true) => "-"
+      (false, false) => "+ "
+      (false, true) => "- "
+    }
+
+    number = if coefficient.abs() == 1 and power != 0 { "" } else { "{coefficient.abs()}" }
+    variable = if power == 0 { "" } else if power == 1 { "A" } else { "A^{power}" }
+    written.push("{sign}{number}{variable}")
+  }
+
+  written
+}
+
+pub fn Polynomial.text(self) -> Text { @written_terms().join(" ") }
+
+test "terms are written from the highest power down, and those that cancel are dropped" {
+  var sum = zero()
+  expect sum.text() == "0"
+  for (factor, power) in [(1, -3), (-1, 0), (5, 2), (-2, 1), (-1, 4), (-5, 2)] {
+    sum.add_multiple(one(), factor, power)
+  }
+
+  expect sum.text() == "-A^4 - 2A - 1 + A^-3"
+  expect sum.mirrored().text() == "A^3 - 1 - 2A^-1 - A^-4"
+}
