@@ -16,7 +16,7 @@ pub fn of(finished: Wiring) -> Polynomial {
   var sums = Map.of_pairs([(finished.mates, polynomial.one())])
   order = smoothing_order(finished)
   for step, crossing in order {
-    under = end_at(crossing, if finished.unders[crossing].has(0) { 0 } else { 1 })
+    under = finished.under_end(crossing)
     var next = Map<List<End>, Polynomial>()
     for mates, sum in sums {
       // The smoothing that's worth A joins each end that passes underneath to the next end

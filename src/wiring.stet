@@ -54,6 +54,11 @@ pub fn Wiring.has_loose_end(self) -> Bool {
   any end in 0..@mates.size { @mates[end] == end }
 }
 
+// Returns one of the two ends that pass underneath at this crossing.
+pub fn Wiring.under_end(self, crossing: Size) -> End {
+  end_at(crossing, if @unders[crossing].has(0) { 0 } else { 1 })
+}
+
 // Returns the wiring without the strands at these ends.
 pub fn Wiring.cut(self, is_cut: fn(End) -> Bool) -> Wiring {
   mates: List<End> = List.filled_by(@mates.size, end => {
