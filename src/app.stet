@@ -3,13 +3,17 @@ import ./crossing { Crossing }
 import ./form { Form }
 import ./mistakes { Mistakes }
 import ./report { Line }
+import ./results
 
 // What's known about the diagram in the form.
 pub data Findings { mistakes: Mistakes, report: List<Line> }
 
 fn examine(crossings: [Crossing]) -> Frozen<Findings> {
   found = mistakes.find(crossings)
-  Frozen.of(Findings { report: report.lines(crossings, found), mistakes: found })
+  Frozen.of(Findings {
+    report: report.lines(crossings, found, results.of(crossings)),
+    mistakes: found,
+  })
 }
 
 pub type App {

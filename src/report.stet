@@ -1,14 +1,16 @@
 // Puts what's known about a diagram into words.
+import ./bracket
 import ./crossing { Crossing }
 import ./flatness { Blocked }
 import ./mistakes { Mistakes }
+import ./results { Outcome, Results }
 import ./tracing
 import ./wiring { End, Wiring, crossing_of, label_at, opposite }
 
 pub type Tone = heading | plain | muted | good | hint | bad
 pub data Line { text: Text, tone: Tone = :plain }
 
-pub fn lines(crossings: [Crossing], found: Mistakes) -> List<Line> {
+pub fn lines(crossings: [Crossing], found: Mistakes, outcome: Outcome) -> List<Line> {
   if crossings.is_empty() {
     return [
       Line { text: "Number the strands of your sketch, with a new number after each crossing." },
@@ -17,19 +19,32 @@ pub fn lines(crossings: [Crossing], found: Mistakes) -> List<Line> {
   }
 
   joined = Wiring.of(crossings)
-  verdict = if flatness.is_finished(joined) {
-    [Line { text: "Finished: it can be drawn on a sphere.", tone: :good }]
-  } else if found.is_empty() {
-    [Line { text: "Not finished, and flat so far." }] + missing_lines(crossings)
-  } else {
-    mistake_lines(crossings, found) + missing_lines(crossings)
+  finished = Line { text: "Finished: it can be drawn on a sphere.", tone: :good }
+  verdict: List<Line> = match outcome {
+    :unfinished => mistake_lines(crossings, found) + missing_lines(crossings)
+    :too_large => [
+      finished,
+      Line { text: "Results are only computed for up to {bracket.max_crossings} crossings." },
+    ]
+    :known(known) => [finished] + result_lines(known)
   }
 
   drawn = joined.cut(end => found.blames(end))
   verdict + loop_lines(crossings, joined) + region_lines(crossings, drawn)
 }
 
+fn result_lines(known: Results) -> List<Line> {
+  nontrivial = known.colorings - 3
+  [
+    heading("Results"),
+    Line { text: "Three-colorings: {known.colorings} ({nontrivial} nontrivial)" },
+    Line { text: "Bracket: {known.bracket.text()}" },
+    Line { text: "Normalized: {known.normalized.text()}" },
+  ]
+}
+
 fn mistake_lines(crossings: [Crossing], found: Mistakes) -> List<Line> {
+  if found.is_empty() { return [Line { text: "Not finished, and flat so far." }] }
   var lines: List<Line> = [Line { text: "This can't be a flat drawing.", tone: :bad }]
   if not found.reversed.is_empty() {
     text = "? Was crossing {numbers(found.reversed, " or ")} read clockwise? It fits reversed (r)."

@@ -78,6 +78,7 @@ test "loops and regions are traced as the crossings come" {
 test "Page Down reaches the end of a long report" {
   kinks = List.filled_by(30, index => "{2 * index} {2 * index} {2 * index + 1} {2 * index + 1} ")
   var window = after(kinks.join(""))
+  expect window.reports("Results are only computed for up to 24 crossings.")
   expect not window.screen.contains("30 separate pieces")
   window.press("\x1b[6~".repeat(10))
   expect window.screen.contains("30 separate pieces")
@@ -107,4 +108,18 @@ test "a crossing that was read clockwise is pointed out, and r mends it" {
 
   window.press("{home}r")
   expect window.reports("Finished") and not window.screen.contains("!")
+}
+
+const trefoil = "1 4 2 5 3 6 4 1 5 2 6 3 "
+
+test "a finished diagram has results, which follow each change" {
+  var window = after(trefoil)
+  expect window.reports("Three-colorings: 9 (6 nontrivial) Bracket: A^7 - A^3 - A^-5")
+  expect window.reports("Normalized: -A^16 + A^12 + A^4")
+
+  window.press("u")
+  expect window.reports("Three-colorings: 3 (0 nontrivial) Bracket: -A^-3 Normalized: 1")
+
+  window.press("{home}{delete}")
+  expect not window.reports("Results") and not window.reports("Finished")
 }

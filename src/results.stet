@@ -1,0 +1,61 @@
+// The quantities that help to identify a knot, and when two sets of them match.
+import ./bracket
+import ./colorings
+import ./crossing { Crossing }
+import ./flatness
+import ./polynomial { Polynomial }
+import ./tracing { Loop }
+import ./wiring { Wiring, crossing_of, opposite, turned }
+
+pub data Results {
+  loops: Size,
+  colorings: Int,
+  bracket: Polynomial,
+  // The bracket times (-A^3)^-w, where w is the self-writhe. Unlike the bracket itself, it's the
+  // same for every drawing of a knot.
+  normalized: Polynomial,
+}
+
+pub type Outcome = unfinished | too_large | known(Results)
+
+pub fn of(crossings: [Crossing]) -> Outcome { of_wiring(Wiring.of(crossings)) }
+
+fn of_wiring(joined: Wiring) -> Outcome {
+  if not flatness.is_finished(joined) { return :unfinished }
+  if joined.crossing_count() > bracket.max_crossings { return :too_large }
+
+  loops = tracing.loops(joined)
+  writhe = loops.sum(each => self_writhe(joined, each))
+  drawn_bracket = bracket.of(joined)
+  var normalized = polynomial.zero()
+  normalized.add_multiple(drawn_bracket, if writhe % 2 == 0 { 1 } else { -1 }, -3 * writhe)
+  :known(Results {
+    loops: loops.size,
+    colorings: colorings.count(joined),
+    bracket: drawn_bracket,
+    normalized,
+  })
+}
+
+// Adds up the signs of the crossings at which a loop meets itself. Those where two loops meet are
+// left out, since their signs depend on which way each is traced, and the entries don't say.
+fn self_writhe(joined: Wiring, traced: Loop) -> Int {
+  var writhe = 0
+  for entry in traced.entries {
+    under = joined.under_end(crossing_of(entry))
+    if entry == under or entry == opposite(under) { continue }
+    if traced.entries.has(turned(entry)) { writhe += 1 }
+    if traced.entries.has(opposite(turned(entry))) { writhe -= 1 }
+  }
+
+  writhe
+}
+
+// Different knots can have the same results, so neither of these is proof that two are the same.
+pub type Likeness = same_results | mirrored_results
+
+pub fn Results.likeness(self, other: Results) -> Likeness? {
+  if @loops != other.loops or @colorings != other.colorings { return none }
+  if @normalized == other.normalized { return :same_results }
+  if @normalized == other.normalized.mirrored() { :mirrored_results } else { none }
+}
