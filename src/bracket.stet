@@ -26,8 +26,7 @@ pub fn of(finished: Wiring) -> Polynomial {
         var loops = connect(edit smoothed, end, turned(end))
         loops += connect(edit smoothed, opposite(end), turned(opposite(end)))
         if step == order.size - 1 { loops -= 1 }  // The last loop is the plain circle.
-        next.get_or_insert(smoothed, polynomial.zero())
-          .add_multiple(times_loops(sum, loops), 1, power)
+        add_with_loops(edit next.get_or_insert(smoothed, polynomial.zero()), sum, 1, power, loops)
       }
     }
 
@@ -48,13 +47,11 @@ fn connect(edit mates: List<End>, first: End, second: End) -> Int {
   if before == second { 1 } else { 0 }
 }
 
-// Each loop is worth -A^2 - A^-2.
-fn times_loops(take sum: Polynomial, loops: Int) -> Polynomial {
-  if loops == 0 { return sum }
-  var product = polynomial.zero()
-  product.add_multiple(sum, -1, 2)
-  product.add_multiple(sum, -1, -2)
-  times_loops(product, loops - 1)
+// Adds `sum` times `sign` times A^power, with a factor of -A^2 - A^-2 for each loop.
+fn add_with_loops(edit total: Polynomial, sum: Polynomial, sign: Int, power: Int, loops: Int) {
+  if loops == 0 { return total.add_multiple(sum, sign, power) }
+  add_with_loops(edit total, sum, -sign, power + 2, loops - 1)
+  add_with_loops(edit total, sum, -sign, power - 2, loops - 1)
 }
 
 // Always takes the crossing with the most strands to those already taken. That keeps few strands
