@@ -18,6 +18,8 @@ fn examine(crossings: [Crossing]) -> Frozen<Findings> {
 
 pub type App {
   pub readonly form: Form = Form.new(),
+  // The form as it was before each change, the latest last.
+  history: List<Frozen<Form>> = [],
   // The view runs several times for each key, so this is only worked out when a crossing changes.
   pub readonly findings: Frozen<Findings>,
   // A line that's shown until the next key.
@@ -27,9 +29,19 @@ pub type App {
 pub fn App.new() -> App { App { findings: examine([]) } }
 
 pub fn App.change_form<E>(edit self, change: fn(edit Form) fails E) {
-  before = copy @form.crossings
+  var before = copy @form
   change(edit @form)
-  if @form.crossings != before { @findings = examine(@form.crossings) }
+  if @form.crossings == before.crossings { return }
+  before.discard_typed()
+  @history.push(Frozen.of(before))
+  @findings = examine(@form.crossings)
+}
+
+pub fn App.undo(edit self) {
+  if @form.typed is not none { return @form.discard_typed() }
+  earlier = @history.pop() else return @notice.add("There's nothing to undo.")
+  @form = earlier.value
+  @findings = examine(@form.crossings)
 }
 
 pub fn App.type_digit(edit self, digit: Int) {

@@ -39,6 +39,8 @@ pub fn Form.enter_typed(edit self) {
   if @typed.take() is some(label) { @set_entry(label) }
 }
 
+pub fn Form.discard_typed(edit self) { @typed = none }
+
 // Takes back a digit. With none to take back, it clears the entry, or steps back from a blank one.
 pub fn Form.backspace(edit self) {
   if @typed is some(label) {
@@ -65,6 +67,12 @@ pub fn Form.reverse_crossing(edit self) {
   @change_crossing(crossing => crossing.reverse())
 }
 
+pub fn Form.remove_crossing(edit self) {
+  @typed = none
+  if @row < @crossings.size { _ = @crossings.remove(@row) }
+  @drop_blank_rows()
+}
+
 pub fn Form.next(edit self) {
   @enter_typed()
   if @column < under_column { @column += 1 } else { @move_to(@row + 1, 0) }
@@ -87,11 +95,14 @@ fn Form.set_entry(edit self, label: Label?) {
   @change_crossing(crossing => crossing.strands[place] = label)
 }
 
-// Changes the crossing at the cursor. Blank ones at the end are dropped, so that a row that was
-// begun by mistake doesn't keep the diagram from being finished.
 fn Form.change_crossing(edit self, change: fn(edit Crossing)) {
   if @row == @crossings.size { @crossings.push(Crossing {}) }
   change(edit @crossings[@row])
+  @drop_blank_rows()
+}
+
+// A last row that was begun by mistake mustn't keep the diagram from being finished.
+fn Form.drop_blank_rows(edit self) {
   while @crossings.last() == Crossing {} { _ = @crossings.pop() }
   @row = min(@row, @crossings.size)
 }

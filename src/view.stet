@@ -30,7 +30,9 @@ pub fn show(edit app: App) {
   })
 
   if app.notice.is_empty() {
-    ui.label("0-9 label  Space next  u under  r reverse  q quit", style: Style { dim: true })
+    ui.label("0-9 label  Space next  u under  r reverse  x remove  z undo  q quit", style: Style {
+      dim: true,
+    })
   } else {
     ui.label(app.notice, style: Style { bold: true })
   }
@@ -65,6 +67,9 @@ fn press(edit app: App, key: Key, mods: tui.Mods) -> Bool {
     :delete => app.change_form(form => form.clear_entry())
     :char('u') => app.change_form(form => form.switch_under())
     :char('r') => app.change_form(form => form.reverse_crossing())
+    :char('x') => app.change_form(form => form.remove_crossing())
+    :char('z') => app.undo()
+    :escape => app.change_form(form => form.discard_typed())
     :page_up => ui.scroll_by("report", -scroll_rows)
     :page_down => ui.scroll_by("report", scroll_rows)
     :char('q') => ui.quit()

@@ -1,5 +1,6 @@
 // A Session runs the view with no terminal.
 import ./crossing { Crossing }
+import ./mistakes
 
 const up = "\x1b[A"
 const down = "\x1b[B"
@@ -122,4 +123,43 @@ test "a finished diagram has results, which follow each change" {
 
   window.press("{home}{delete}")
   expect not window.reports("Results") and not window.reports("Finished")
+}
+
+test "x removes a crossing, and z takes back one change at a time" {
+  var window = after("{trefoil}{up}x")
+  expect window.app.form.crossings == entered("1 4 2 5 5 2 6 3 ")
+
+  window.press("z")
+  expect window.app.form.crossings == entered(trefoil) and window.reports("Finished")
+
+  window.press("7zzz")
+  expect window.app.form.crossings == entered("1 4 2 5 3 6 4 1 5 2 ")
+  expect after("z").screen.contains("nothing to undo")
+}
+
+const editing_keys = [
+  "1",
+  "2",
+  "3",
+  " ",
+  " ",
+  "u",
+  "r",
+  "x",
+  "z",
+  up,
+  down,
+  left,
+  home,
+  end,
+  delete,
+  backspace,
+]
+
+test "whatever is typed, the report is up to date and all of it can be undone" (choices: List<u8>) {
+  keys = choices.first_items(60).map(choice => editing_keys[choice % editing_keys.size])
+  var window = after(keys.join(""))
+  expect window.app.findings.mistakes == mistakes.find(window.app.form.crossings)
+  window.press("z".repeat(keys.size))
+  expect window.app.form.crossings.is_empty()
 }
