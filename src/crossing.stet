@@ -1,4 +1,5 @@
 // A crossing as it's entered: the four strands that meet there, and which two pass underneath.
+import json { Json }
 
 // The number that a strand has in the sketch.
 pub type Label = Int where it >= 0
@@ -10,6 +11,7 @@ pub type Under = first_and_third | second_and_fourth
 
 // An entry that's none is still blank.
 pub data Crossing { strands: [Label?; 4] = [none; 4], under: Under = :first_and_third }
+pub Crossing is Json
 
 pub fn Under.has(self, place: Place) -> Bool { (place % 2 == 0) == (self is :first_and_third) }
 

@@ -1,0 +1,41 @@
+// The notebook: diagrams by name. Results aren't saved, so they can't disagree with a diagram.
+import json { Json }
+import ./crossing { Crossing }
+
+pub type Name = Text where not it.is_empty(), "can't be empty"
+
+pub type Notebook { pub readonly knots: Map<Name, List<Crossing>> = Map() }
+pub Notebook is Json { is_saved = true }
+
+// The notebook has something under this name that the user hasn't agreed to lose.
+pub data Conflict { found: List<Crossing> }
+
+pub fn Notebook.new() -> Notebook { Notebook {} }
+
+// `replacing` is the diagram that the user knows to have this name, and is willing to lose.
+pub fn Notebook.put(edit self, name: Name, crossings: [Crossing], replacing: List<Crossing>?) {
+  claim fails
+    == ((old @knots).get(name) is some(found) and found != replacing and found != crossings)
+  claim if fails { identical(self, old self) } else { @knots.get(name) == crossings }
+  claim every other: Name {
+    other == name or @knots.get(other) == (old @knots).get(other)
+  }
+
+  if @knots.get(name) is some(found) and found != replacing and found != crossings {
+    fail Conflict { found }
+  }
+
+  @knots[name] = copy crossings
+}
+
+// `seen` is the diagram that the user saw under this name.
+pub fn Notebook.remove(edit self, name: Name, seen: [Crossing]) {
+  claim fails == ((old @knots).get(name) is some(found) and found != seen)
+  claim if fails { identical(self, old self) } else { not @knots.has(name) }
+  claim every other: Name {
+    other == name or @knots.get(other) == (old @knots).get(other)
+  }
+
+  if @knots.get(name) is some(found) and found != seen { fail Conflict { found } }
+  @knots.retain((each, _) => each != name)
+}
