@@ -1,9 +1,14 @@
 // The state of the interface, and what the user can do to it.
+import io
+import json
+import unicode
 import ./crossing { Crossing }
 import ./form { Form }
 import ./mistakes { Mistakes }
+import ./notebook { Conflict, Name }
 import ./report { Line }
 import ./results
+import ./storage
 
 // What's known about the diagram in the form.
 pub data Findings { mistakes: Mistakes, report: List<Line> }
@@ -16,17 +21,26 @@ fn examine(crossings: [Crossing]) -> Frozen<Findings> {
   })
 }
 
+// A diagram under its name in the notebook.
+pub data Saved { name: Name, crossings: List<Crossing> }
+
+pub type Dialog = naming(Text) | replacing(Saved)
+
 pub type App {
+  notebook_path: Path,
   pub readonly form: Form = Form.new(),
   // The form as it was before each change, the latest last.
   history: List<Frozen<Form>> = [],
   // The view runs several times for each key, so this is only worked out when a crossing changes.
   pub readonly findings: Frozen<Findings>,
+  // The entry that the form was last saved as.
+  pub readonly saved: Saved? = none,
+  pub dialog: Dialog? = none,
   // A line that's shown until the next key.
   pub notice: Text = "",
 }
 
-pub fn App.new() -> App { App { findings: examine([]) } }
+pub fn App.new(notebook_path: Path) -> App { App { notebook_path, findings: examine([]) } }
 
 pub fn App.change_form<E>(edit self, change: fn(edit Form) fails E) {
   var before = copy @form
@@ -50,4 +64,37 @@ pub fn App.type_digit(edit self, digit: Int) {
   @change_form(form => form.type_digit(digit)) catch _ {
     @notice = "That number is too large for a label."
   }
+}
+
+pub fn App.has_unsaved_work(self) -> Bool {
+  if @form.typed is not none { return true }
+  not @form.crossings.is_empty() and @saved?.crossings != @form.crossings
+}
+
+pub fn App.ask_for_name(edit self) {
+  @change_form(form => form.enter_typed())
+  if @form.crossings.is_empty() { return @notice.add("There's nothing to save yet.") }
+  @dialog = :naming(if @saved is some(saved) { saved.name } else { "" })
+}
+
+// The entry that the form came from is replaced without a question.
+pub fn App.save_as(edit self, typed_name: Str) {
+  name = Name.of(unicode.trim(typed_name)) else return @notice.add("The knot needs a name.")
+  @save(name, if @saved is some(saved) and saved.name == name { saved.crossings } else { none })
+}
+
+pub fn App.save(edit self, name: Name, replacing: List<Crossing>?) {
+  @dialog = none
+  _ = storage.update(@notebook_path, book => book.put(name, @form.crossings, replacing)) catch e {
+    match e {
+      Conflict(conflict) => @dialog = :replacing(Saved { name, crossings: conflict.found })
+      io.Error(problem) => @notice = "Not saved: {problem}"
+      json.Error(problem) => @notice = "Not saved, since the notebook is damaged: {problem}"
+    }
+
+    return
+  }
+
+  @saved = Saved { name, crossings: @form.crossings }
+  @notice = "Saved as {name}."
 }

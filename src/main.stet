@@ -1,4 +1,4 @@
-// knots
+// knots [NOTEBOOK]
 //
 // Shows a screen on the terminal until the user quits.
 import cli
@@ -10,7 +10,12 @@ import ./app { App }
 import ./view
 
 // Checks a knot diagram as you enter it, crossing by crossing.
-data Options is cli.Cli {}
+data Options {
+  // the file that knots are saved in, which is notebook.json unless it's given
+  notebook: cli.File?,
+}
+
+Options is cli.Cli { notebook as "NOTEBOOK" }
 
 // How long the program has to finish after a signal such as SIGTERM.
 const time_to_stop = 5s
@@ -29,8 +34,9 @@ fn run_on_screen(edit app: App) -> ui.Ending {
 }
 
 fn main() -> u8 {
-  _ = cli.read<Options>("knots") catch e { return cli.report(e) }
-  var app = App.new()
+  options = cli.read<Options>("knots") catch e { return cli.report(e) }
+  path: Path = if options.notebook is some(file) { file.path() } else { "notebook.json" }
+  var app = App.new(path)
   ending = run_on_screen(edit app) catch e {
     return io.report(1, "knots: can't use the terminal: {e}")
   }

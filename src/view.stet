@@ -2,11 +2,13 @@
 import extra/term_ui as ui
 import extra/tui { Key, Style }
 import ./app { App }
+import ./dialogs
 import ./form_view
 import ./report { Line, Tone }
 
 const form_width = 36
 const scroll_rows = 8
+const key_summary = "0-9 label  Space next  u under  z undo  s save  q quit"
 
 table style_of(tone: Tone) -> Style {
   :heading => Style { color: :cyan, bold: true }
@@ -26,16 +28,21 @@ pub fn show(edit app: App) {
       if row != app.form.row { app.change_form(form => form.move_to(row, form.column)) }
     })
 
-    ui.panel("Diagram", width: :fill, padding: (1, 0), () => show_report(app.findings.report))
+    ui.panel(title(app), width: :fill, padding: (1, 0), () => show_report(app.findings.report))
   })
 
   if app.notice.is_empty() {
-    ui.label("0-9 label  Space next  u under  r reverse  x remove  z undo  q quit", style: Style {
-      dim: true,
-    })
+    ui.label(key_summary, style: Style { dim: true })
   } else {
-    ui.label(app.notice, style: Style { bold: true })
+    ui.text(app.notice, style: Style { bold: true })
   }
+
+  dialogs.show(edit app)
+}
+
+fn title(app: App) -> Text {
+  name = if app.saved is some(saved) { "{saved.name}" } else { "New knot" }
+  if app.has_unsaved_work() { "{name} (not saved)" } else { name }
 }
 
 fn show_report(lines: [Line]) {
@@ -49,6 +56,7 @@ fn show_report(lines: [Line]) {
 // Returns whether the key means anything.
 fn press(edit app: App, key: Key, mods: tui.Mods) -> Bool {
   app.notice.clear()
+  if app.dialog is not none { return false }
   if key is :tab and mods is :shift {
     app.change_form(form => form.previous())
     return true
@@ -70,6 +78,7 @@ fn press(edit app: App, key: Key, mods: tui.Mods) -> Bool {
     :char('x') => app.change_form(form => form.remove_crossing())
     :char('z') => app.undo()
     :escape => app.change_form(form => form.discard_typed())
+    :char('s') => app.ask_for_name()
     :page_up => ui.scroll_by("report", -scroll_rows)
     :page_down => ui.scroll_by("report", scroll_rows)
     :char('q') => ui.quit()

@@ -1,7 +1,13 @@
 // A Session runs the view with no terminal.
+import system { FakeDisk }
 import ./crossing { Crossing }
 import ./mistakes
+import ./storage
 
+with Fs, Disk, FileInfo, FileControl = FakeDisk.new()
+
+const path = "notebook.json"
+const escape = "\x1b"
 const up = "\x1b[A"
 const down = "\x1b[B"
 const left = "\x1b[D"
@@ -25,7 +31,7 @@ fn Window.reports(self, text: Str) -> Bool {
 }
 
 fn after(keys: Str) -> Window {
-  var window = Window { app: App.new(), session: ui.Session.new((80, 24)) }
+  var window = Window { app: App.new(path), session: ui.Session.new((80, 24)) }
   window.press(keys)
   window
 }
@@ -162,4 +168,52 @@ test "whatever is typed, the report is up to date and all of it can be undone" (
   expect window.app.findings.mistakes == mistakes.find(window.app.form.crossings)
   window.press("z".repeat(keys.size))
   expect window.app.form.crossings.is_empty()
+}
+
+const kink = "1 1 2 2 "
+
+fn in_notebook(name: Str) -> List<Crossing>? { storage.load(path).knots.get(name) }
+
+test "s saves the knot under a name, with the label that's being typed" {
+  window = after("1 1 2 2s quirk 3_1 \r")
+  expect in_notebook("quirk 3_1") == entered(kink)
+  expect window.screen.contains("Saved as quirk 3_1.") and not window.screen.contains("not saved")
+}
+
+test "an unfinished diagram can be saved, and saved again under its name" {
+  var window = after("1 1 sdraft\r")
+  window.press("2 2 ")
+  expect window.screen.contains("draft (not saved)")
+  window.press("s\r")
+  expect in_notebook("draft") == entered(kink)
+}
+
+test "nothing is saved without a crossing and a name" {
+  expect after("s").screen.contains("nothing to save")
+  expect after("{kink}s  \r").screen.contains("needs a name")
+  expect after("{kink}sa{escape}").app.dialog is none
+  expect not Fs.files.has(path)
+}
+
+test "another entry's name is only taken after y" {
+  _ = after("{kink}sa\r")
+  var window = after("{trefoil}sa\r")
+  expect window.screen.contains("different diagram named a")
+  window.press("n")
+  expect in_notebook("a") == entered(kink) and window.app.has_unsaved_work()
+  window.press("sa\ry")
+  expect in_notebook("a") == entered(trefoil)
+}
+
+test "an entry that another window has changed isn't replaced without a question" {
+  var first = after("{kink}sa\r")
+  _ = after("{trefoil}sa\ry")
+  first.press("us\r")
+  expect first.screen.contains("Are you sure?") and in_notebook("a") == entered(trefoil)
+}
+
+test "a save that fails says so, and keeps the form" {
+  Fs.free_bytes = 0
+  window = after("{kink}sa\r")
+  expect window.screen.contains("Not saved: ") and window.app.has_unsaved_work()
 }
