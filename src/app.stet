@@ -2,23 +2,20 @@
 import io
 import json
 import unicode
+import ./catalog { Entry }
 import ./crossing { Crossing }
 import ./form { Form }
 import ./mistakes { Mistakes }
-import ./notebook { Conflict, Name }
+import ./notebook { Conflict, Name, Notebook }
 import ./report { Line }
-import ./results
 import ./storage
 
 // What's known about the diagram in the form.
 pub data Findings { mistakes: Mistakes, report: List<Line> }
 
-fn examine(crossings: [Crossing]) -> Frozen<Findings> {
+fn examine(crossings: [Crossing], entries: [Entry]) -> Frozen<Findings> {
   found = mistakes.find(crossings)
-  Frozen.of(Findings {
-    report: report.lines(crossings, found, results.of(crossings)),
-    mistakes: found,
-  })
+  Frozen.of(Findings { report: report.lines(crossings, found, entries), mistakes: found })
 }
 
 // A diagram under its name in the notebook.
@@ -28,10 +25,12 @@ pub type Dialog = naming(Text) | replacing(Saved)
 
 pub type App {
   notebook_path: Path,
+  // The notebook, as it was when it was last read or saved.
+  pub readonly entries: Frozen<List<Entry>>,
   pub readonly form: Form = Form.new(),
   // The form as it was before each change, the latest last.
   history: List<Frozen<Form>> = [],
-  // The view runs several times for each key, so this is only worked out when a crossing changes.
+  // The view runs several times for each key, so this is only worked out after a change.
   pub readonly findings: Frozen<Findings>,
   // The entry that the form was last saved as.
   pub readonly saved: Saved? = none,
@@ -40,7 +39,18 @@ pub type App {
   pub notice: Text = "",
 }
 
-pub fn App.new(notebook_path: Path) -> App { App { notebook_path, findings: examine([]) } }
+// Fails if the notebook can't be read.
+pub fn App.new(notebook_path: Path) -> App {
+  entries = catalog.entries(storage.load(notebook_path))
+  App { notebook_path, findings: examine([], entries), entries: Frozen.of(entries) }
+}
+
+fn App.refresh(edit self) { @findings = examine(@form.crossings, @entries.value) }
+
+fn App.use_notebook(edit self, book: Notebook) {
+  @entries = Frozen.of(catalog.entries(book, @entries.value))
+  @refresh()
+}
 
 pub fn App.change_form<E>(edit self, change: fn(edit Form) fails E) {
   var before = copy @form
@@ -48,14 +58,14 @@ pub fn App.change_form<E>(edit self, change: fn(edit Form) fails E) {
   if @form.crossings == before.crossings { return }
   before.discard_typed()
   @history.push(Frozen.of(before))
-  @findings = examine(@form.crossings)
+  @refresh()
 }
 
 pub fn App.undo(edit self) {
   if @form.typed is not none { return @form.discard_typed() }
   earlier = @history.pop() else return @notice.add("There's nothing to undo.")
   @form = earlier.value
-  @findings = examine(@form.crossings)
+  @refresh()
 }
 
 pub fn App.type_digit(edit self, digit: Int) {
@@ -85,7 +95,10 @@ pub fn App.save_as(edit self, typed_name: Str) {
 
 pub fn App.save(edit self, name: Name, replacing: List<Crossing>?) {
   @dialog = none
-  _ = storage.update(@notebook_path, book => book.put(name, @form.crossings, replacing)) catch e {
+  updated = storage.update(
+    @notebook_path,
+    book => book.put(name, @form.crossings, replacing),
+  ) catch e {
     match e {
       Conflict(conflict) => @dialog = :replacing(Saved { name, crossings: conflict.found })
       io.Error(problem) => @notice = "Not saved: {problem}"
@@ -95,6 +108,7 @@ pub fn App.save(edit self, name: Name, replacing: List<Crossing>?) {
     return
   }
 
+  @use_notebook(updated)
   @saved = Saved { name, crossings: @form.crossings }
   @notice = "Saved as {name}."
 }

@@ -3,6 +3,7 @@
 // Shows a screen on the terminal until the user quits.
 import cli
 import io
+import json
 import screen_io { ScreenIo }
 import terminal
 import extra/term_ui as ui
@@ -36,7 +37,13 @@ fn run_on_screen(edit app: App) -> ui.Ending {
 fn main() -> u8 {
   options = cli.read<Options>("knots") catch e { return cli.report(e) }
   path: Path = if options.notebook is some(file) { file.path() } else { "notebook.json" }
-  var app = App.new(path)
+  var app = App.new(path) catch e {
+    return match e {
+      io.Error(problem) => io.report(1, "knots: can't read the notebook: {problem}")
+      json.Error(problem) => io.report(1, "knots: that file isn't a notebook: {problem}")
+    }
+  }
+
   ending = run_on_screen(edit app) catch e {
     return io.report(1, "knots: can't use the terminal: {e}")
   }

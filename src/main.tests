@@ -36,3 +36,10 @@ test "it says so if there's no terminal" {
   Terminal.attached = false
   expect main() == 1 and Log.lines.any(line => line.contains("can't use the terminal"))
 }
+
+test "a file that isn't a notebook is refused and left alone" {
+  run_as_written()
+  Fs.files["notebook.json"] = copy "shopping list".bytes
+  expect main() == 1 and Log.lines.any(line => line.contains("isn't a notebook"))
+  expect Fs.files["notebook.json"] == "shopping list"
+}

@@ -1,16 +1,17 @@
 // Puts what's known about a diagram into words.
 import ./bracket
+import ./catalog { Entry, PossibleMatch }
 import ./crossing { Crossing }
 import ./flatness { Blocked }
 import ./mistakes { Mistakes }
-import ./results { Outcome, Results }
+import ./results { Results }
 import ./tracing
 import ./wiring { End, Wiring, crossing_of, label_at, opposite }
 
 pub type Tone = heading | plain | muted | good | hint | bad
 pub data Line { text: Text, tone: Tone = :plain }
 
-pub fn lines(crossings: [Crossing], found: Mistakes, outcome: Outcome) -> List<Line> {
+pub fn lines(crossings: [Crossing], found: Mistakes, entries: [Entry]) -> List<Line> {
   if crossings.is_empty() {
     return [
       Line { text: "Number the strands of your sketch, with a new number after each crossing." },
@@ -20,13 +21,14 @@ pub fn lines(crossings: [Crossing], found: Mistakes, outcome: Outcome) -> List<L
 
   joined = Wiring.of(crossings)
   finished = Line { text: "Finished: it can be drawn on a sphere.", tone: :good }
-  verdict: List<Line> = match outcome {
+  verdict: List<Line> = match results.of(crossings) {
     :unfinished => mistake_lines(crossings, found) + missing_lines(crossings)
     :too_large => [
       finished,
       Line { text: "Results are only computed for up to {bracket.max_crossings} crossings." },
     ]
-    :known(known) => [finished] + result_lines(known)
+    :known(known) =>
+      [finished] + result_lines(known) + match_lines(catalog.possible_matches(entries, known))
   }
 
   drawn = joined.cut(end => found.blames(end))
@@ -41,6 +43,19 @@ fn result_lines(known: Results) -> List<Line> {
     Line { text: "Bracket: {known.bracket.text()}" },
     Line { text: "Normalized: {known.normalized.text()}" },
   ]
+}
+
+fn match_lines(matches: [PossibleMatch]) -> List<Line> {
+  title = heading("Possible matches: {matches.size}")
+  if matches.is_empty() {
+    return [title, Line { text: "No entry in the notebook has these results.", tone: :muted }]
+  }
+
+  caution = Line { text: "Not proof: different knots can match.", tone: :muted }
+  [title, caution] + matches.map(found => match found.likeness {
+    :same_results => Line { text: "• {found.name}" }
+    :mirrored_results => Line { text: "• {found.name} (mirror image)" }
+  })
 }
 
 fn mistake_lines(crossings: [Crossing], found: Mistakes) -> List<Line> {

@@ -217,3 +217,13 @@ test "a save that fails says so, and keeps the form" {
   window = after("{kink}sa\r")
   expect window.screen.contains("Not saved: ") and window.app.has_unsaved_work()
 }
+
+test "matching entries are listed as possible matches, and not as proof" {
+  expect after(trefoil).reports("Possible matches: 0 No entry")
+  _ = after("{trefoil}sleft\r")
+  _ = after("1 4 2 5 u3 6 4 1 u5 2 6 3 usright\r")
+  _ = after("{kink}sunknot\r")
+  expect after("10 40 20 50 30 60 40 10 50 20 60 30 ").reports(
+    "Possible matches: 2 Not proof: different knots can match. • left • right (mirror image) Loops"
+  )
+}
