@@ -21,7 +21,15 @@ fn examine(crossings: [Crossing], entries: [Entry]) -> Frozen<Findings> {
 // A diagram under its name in the notebook.
 pub data Saved { name: Name, crossings: List<Crossing> }
 
-pub type Dialog = naming(Text) | replacing(Saved)
+// The ways to leave the diagram that's in the form.
+pub type Departure = quit | start_new | open(Saved)
+
+pub type Dialog =
+  | naming(Text)
+  | replacing(Saved)
+  | browsing(selected: Size)
+  | removing(Saved)
+  | discarding(Departure)
 
 pub type App {
   notebook_path: Path,
@@ -32,9 +40,10 @@ pub type App {
   history: List<Frozen<Form>> = [],
   // The view runs several times for each key, so this is only worked out after a change.
   pub readonly findings: Frozen<Findings>,
-  // The entry that the form was last saved as.
+  // The entry that the form was opened from or last saved as.
   pub readonly saved: Saved? = none,
   pub dialog: Dialog? = none,
+  pub readonly has_quit: Bool = false,
   // A line that's shown until the next key.
   pub notice: Text = "",
 }
@@ -78,7 +87,11 @@ pub fn App.type_digit(edit self, digit: Int) {
 
 pub fn App.has_unsaved_work(self) -> Bool {
   if @form.typed is not none { return true }
-  not @form.crossings.is_empty() and @saved?.crossings != @form.crossings
+  if @form.crossings.is_empty() { return false }
+
+  // The entry may have been removed or replaced since.
+  saved = @saved else return true
+  not @entries.value.any(entry => entry.name == saved.name and entry.crossings == @form.crossings)
 }
 
 pub fn App.ask_for_name(edit self) {
@@ -111,4 +124,51 @@ pub fn App.save(edit self, name: Name, replacing: List<Crossing>?) {
   @use_notebook(updated)
   @saved = Saved { name, crossings: @form.crossings }
   @notice = "Saved as {name}."
+}
+
+// Reads the notebook again, since another copy of the program may have changed it.
+pub fn App.browse(edit self) {
+  @change_form(form => form.enter_typed())
+  book = storage.load(@notebook_path) catch e { return @notice.add("Can't read the notebook: {e}") }
+  @use_notebook(book)
+  @dialog = :browsing(0)
+}
+
+pub fn App.remove(edit self, entry: Saved) {
+  updated = storage.update(
+    @notebook_path,
+    book => book.remove(entry.name, entry.crossings),
+  ) catch e {
+    @notice = match e {
+      Conflict(_) => "Not removed, since {entry.name} has just been changed."
+      io.Error(problem) => "Not removed: {problem}"
+      json.Error(problem) => "Not removed, since the notebook is damaged: {problem}"
+    }
+
+    return
+  }
+
+  @use_notebook(updated)
+  @notice = "Removed {entry.name}."
+}
+
+pub fn App.ask_to_leave(edit self, departure: Departure) {
+  if @has_unsaved_work() { @dialog = :discarding(departure) } else { @leave(departure) }
+}
+
+pub fn App.leave(edit self, departure: Departure) {
+  @dialog = none
+  match departure {
+    :quit => @has_quit = true
+    :start_new => @start_from(none)
+    :open(entry) => @start_from(entry)
+  }
+}
+
+// The history goes too, or an undo and a save would put one knot under another's name.
+fn App.start_from(edit self, entry: Saved?) {
+  @form = if entry is some(opened) { Form.new(opened.crossings) } else { Form.new() }
+  @saved = entry
+  @history.clear()
+  @refresh()
 }

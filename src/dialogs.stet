@@ -1,7 +1,8 @@
 // The questions that are asked over the form, and their keys.
 import extra/term_ui as ui
 import extra/tui { Style }
-import ./app { App }
+import ./app { App, Saved }
+import ./catalog { Entry }
 
 pub fn show(edit app: App) {
   dialog = app.dialog else return
@@ -10,6 +11,13 @@ pub fn show(edit app: App) {
     :replacing(entry) => {
       question = "The notebook has a different diagram named {entry.name}. Replace it?"
       if confirm(edit app, question) { app.save(entry.name, entry.crossings) }
+    }
+    :browsing(selected) => browse(edit app, selected)
+    :removing(entry) => {
+      if confirm(edit app, "Remove {entry.name} from the notebook?") { app.remove(entry) }
+    }
+    :discarding(departure) => {
+      if confirm(edit app, "This diagram isn't saved. Discard it?") { app.leave(departure) }
     }
   }
 }
@@ -21,6 +29,36 @@ fn ask_for_name(edit app: App, take name: Text) {
     if is_entered { app.save_as(name) }
     if ui.is_pressed(:escape) { app.dialog = none }
     hint("Enter save  Ctrl-U clear  Esc cancel")
+  })
+}
+
+fn browse(edit app: App, selected: Size) {
+  entries = app.entries
+  ui.dialog("notebook", "Notebook", width: :percent(90), height: :percent(70), () => {
+    if entries.value.is_empty() { ui.label("No knots have been saved yet.") }
+    row = ui.list("entries", entries.value.size, selected, index => entry_row(entries.value[index]))
+    app.dialog = :browsing(row)
+    if entries.value.get(row) is some(entry) {
+      chosen = Saved { name: entry.name, crossings: entry.crossings }
+      if ui.is_pressed(:enter) { app.ask_to_leave(:open(chosen)) }
+      if ui.is_pressed(:char('x')) { app.dialog = :removing(chosen) }
+    }
+
+    if ui.is_pressed(:escape) { app.dialog = none }
+    hint("Enter open  x remove  Esc close")
+  })
+}
+
+fn entry_row(entry: Entry) {
+  summary = match entry.outcome {
+    :unfinished => "not finished"
+    :too_large => "too large for results"
+    :known(known) => "{known.colorings} colorings"
+  }
+
+  ui.row(gap: 2, () => {
+    ui.label(entry.name, width: :fill)
+    ui.label("{entry.crossings.size.with_noun("crossing", "crossings")}, {summary}", width: :fit)
   })
 }
 

@@ -8,7 +8,7 @@ import ./report { Line, Tone }
 
 const form_width = 36
 const scroll_rows = 8
-const key_summary = "0-9 label  Space next  u under  z undo  s save  q quit"
+const key_summary = "0-9 label  Space next  u under  z undo  s save  o open  n new  q quit"
 
 table style_of(tone: Tone) -> Style {
   :heading => Style { color: :cyan, bold: true }
@@ -38,6 +38,7 @@ pub fn show(edit app: App) {
   }
 
   dialogs.show(edit app)
+  if app.has_quit { ui.quit() }
 }
 
 fn title(app: App) -> Text {
@@ -81,7 +82,9 @@ fn press(edit app: App, key: Key, mods: tui.Mods) -> Bool {
     :char('s') => app.ask_for_name()
     :page_up => ui.scroll_by("report", -scroll_rows)
     :page_down => ui.scroll_by("report", scroll_rows)
-    :char('q') => ui.quit()
+    :char('o') => app.browse()
+    :char('n') => app.ask_to_leave(:start_new)
+    :char('q') => app.ask_to_leave(:quit)
     else => return false
   }
 

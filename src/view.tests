@@ -227,3 +227,32 @@ test "matching entries are listed as possible matches, and not as proof" {
     "Possible matches: 2 Not proof: different knots can match. • left • right (mirror image) Loops"
   )
 }
+
+test "o lists the notebook, and Enter opens an entry" {
+  expect after("o\rx").screen.contains("No knots have been saved yet.")
+  var window = after("{trefoil}sb\rn1 1 sa\rno")
+  expect window.screen.contains("1 crossing, not finished")
+  expect window.screen.contains("3 crossings, 9 colorings")
+
+  window.press("{down}\rz")
+  expect window.app.form.crossings == entered(trefoil) and not window.app.has_unsaved_work()
+}
+
+test "unsaved work is only discarded after y" {
+  _ = after("{trefoil}sa\r")
+  (work, leave) = (each(kink, "7"), each("q", "n", "o\r"))
+  var window = after("{work}{leave}")
+  expect window.screen.contains("isn't saved. Discard it?")
+  window.press("n")
+  expect window.app.has_unsaved_work() and not window.session.has_quit()
+  window.press("{leave}y")
+  expect if leave == "q" { window.session.has_quit() } else { not window.app.has_unsaved_work() }
+}
+
+test "an entry is removed after y, and is then no longer a match or saved" {
+  var window = after("{kink}sa\roxn")
+  expect in_notebook("a") is not none and window.reports("Possible matches: 1")
+  window.press("oxy")
+  expect in_notebook("a") is none and window.reports("Possible matches: 0")
+  expect window.app.has_unsaved_work()
+}
