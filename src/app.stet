@@ -25,6 +25,7 @@ pub data Saved { name: Name, crossings: List<Crossing> }
 pub type Departure = quit | start_new | open(Saved)
 
 pub type Dialog =
+  | help
   | naming(Text)
   | replacing(Saved)
   | browsing(selected: Size)

@@ -4,9 +4,24 @@ import extra/tui { Style }
 import ./app { App, Saved }
 import ./catalog { Entry }
 
+const keys = [
+  ("0-9", "type a strand's label"),
+  ("Space Enter Tab", "enter it, and go on"),
+  ("Arrows Home End", "move around the form"),
+  ("Backspace Del", "take back a digit or an entry"),
+  ("u", "swap which two strands pass underneath"),
+  ("r", "reverse a crossing that was read clockwise"),
+  ("x", "remove the crossing"),
+  ("z", "undo"),
+  ("PgUp PgDn", "scroll the report"),
+  ("s o n", "save, open the notebook, start a new knot"),
+  ("q", "quit"),
+]
+
 pub fn show(edit app: App) {
   dialog = app.dialog else return
   match dialog {
+    :help => help(edit app)
     :naming(name) => ask_for_name(edit app, name)
     :replacing(entry) => {
       question = "The notebook has a different diagram named {entry.name}. Replace it?"
@@ -20,6 +35,21 @@ pub fn show(edit app: App) {
       if confirm(edit app, "This diagram isn't saved. Discard it?") { app.leave(departure) }
     }
   }
+}
+
+fn help(edit app: App) {
+  ui.dialog("help", "Help", width: :fixed(66), () => {
+    for (key, meaning) in keys { ui.label("{key.pad_end(17)}{meaning}") }
+    ui.separator()
+    ui.text(
+      "! marks an entry that can't be drawn along with the others, and ? a crossing that may be the cause."
+    )
+    ui.text(
+      "The normalized bracket is the same for every drawing of a knot, so it's the one that matches compare."
+    )
+    if ui.is_pressed(:escape) or ui.is_pressed(:char('?')) { app.dialog = none }
+    hint("Esc close")
+  })
 }
 
 fn ask_for_name(edit app: App, take name: Text) {

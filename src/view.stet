@@ -8,7 +8,7 @@ import ./report { Line, Tone }
 
 const form_width = 36
 const scroll_rows = 8
-const key_summary = "0-9 label  Space next  u under  z undo  s save  o open  n new  q quit"
+const key_summary = "0-9 label  Space next  u under  z undo  s save  o open  n new  ? help  q quit"
 
 table style_of(tone: Tone) -> Style {
   :heading => Style { color: :cyan, bold: true }
@@ -79,6 +79,7 @@ fn press(edit app: App, key: Key, mods: tui.Mods) -> Bool {
     :char('x') => app.change_form(form => form.remove_crossing())
     :char('z') => app.undo()
     :escape => app.change_form(form => form.discard_typed())
+    :char('?') => app.dialog = :help
     :char('s') => app.ask_for_name()
     :page_up => ui.scroll_by("report", -scroll_rows)
     :page_down => ui.scroll_by("report", scroll_rows)

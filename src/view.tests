@@ -256,3 +256,10 @@ test "an entry is removed after y, and is then no longer a match or saved" {
   expect in_notebook("a") is none and window.reports("Possible matches: 0")
   expect window.app.has_unsaved_work()
 }
+
+test "? explains the keys, and the form takes none until it's closed" {
+  var window = after("?1 ")
+  expect window.screen.contains("reverse a crossing") and window.app.form.crossings.is_empty()
+  window.press(escape)
+  expect window.app.dialog is none
+}
