@@ -7,7 +7,10 @@ pub type Label = Int where it >= 0
 // One of a crossing's four entries. They go counterclockwise, so places 0 and 2 are opposite.
 pub type Place = Int where 0 <= it <= 3
 
-pub type Under = first_and_third | second_and_fourth
+pub table Under     | title: Str {
+  first_and_third   | "1st+3rd"
+  second_and_fourth | "2nd+4th"
+}
 
 // An entry that's none is still blank.
 pub data Crossing { strands: [Label?; 4] = [none; 4], under: Under = :first_and_third }

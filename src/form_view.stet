@@ -48,12 +48,7 @@ fn cell(form: Form, found: Mistakes, row: Size, column: Column) {
     return ui.label("!{entry}", style: Style { ..style, color: :red, bold: true }, align: :right)
   }
 
-  text = match form.crossing_at(row).under {
-    :first_and_third => "1st+3rd"
-    :second_and_fourth => "2nd+4th"
-  }
-
-  ui.label(text, style: style)
+  ui.label(form.crossing_at(row).under.title, style: style)
 }
 
 fn entry_text(form: Form, row: Size, place: Place) -> Text {

@@ -34,6 +34,17 @@ fn run_on_screen(edit app: App) -> ui.Ending {
   ending
 }
 
+// Nobody was asked whether to discard it, so it's left where it can be copied from.
+fn print_unsaved_work(edit app: App) {
+  app.change_form(form => form.enter_typed())
+  if not app.has_unsaved_work() { return }
+  Console.print("These crossings weren't saved:")
+  for crossing in app.form.crossings {
+    labels = crossing.strands.map(strand => if strand is some(label) { "{label}" } else { "_" })
+    Console.print("{labels.join(" ")}, under {crossing.under.title}")
+  }
+}
+
 fn main() -> u8 {
   options = cli.read<Options>("knots") catch e { return cli.report(e) }
   path: Path = if options.notebook is some(file) { file.path() } else { "notebook.json" }
@@ -50,6 +61,9 @@ fn main() -> u8 {
 
   match ending {
     :quit => 0
-    :interrupted => 130  // as a shell reports Ctrl-C
+    :interrupted => {
+      print_unsaved_work(edit app)
+      130  // as a shell reports Ctrl-C
+    }
   }
 }

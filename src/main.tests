@@ -19,10 +19,10 @@ test "q quits, and the terminal is put back" {
   expect Stdout.out.contains("Crossings")
 }
 
-test "Ctrl-C isn't a success" {
+test "Ctrl-C isn't a success, and prints what wasn't saved" {
   run_as_written()
-  Stdin.after(1s, "\x03")
-  expect main() == 130
+  Stdin.after(1s, "1 4 2\x03")
+  expect main() == 130 and Stdout.out.contains("1 4 2 _, under 1st+3rd\n")
 }
 
 test "the terminal is put back after SIGTERM" {
