@@ -6,20 +6,40 @@ import ./form { Column, Form, under_column }
 import ./mistakes { Mistakes }
 import ./wiring { end_at }
 
-const columns = [
-  ui.TableColumn { title: "  #", width: :fit, align: :right },
-  ui.TableColumn { title: " 1st", width: :fit, align: :right },
-  ui.TableColumn { title: " 2nd", width: :fit, align: :right },
-  ui.TableColumn { title: " 3rd", width: :fit, align: :right },
-  ui.TableColumn { title: " 4th", width: :fit, align: :right },
-  ui.TableColumn { title: "Under", width: :fixed(7) },
-]
+const under_width = 7
+
+// Returns the table's columns, with room for the longest label and a mark beside it.
+fn columns(form: Form) -> List<ui.TableColumn> {
+  [ui.TableColumn { title: "#", width: :fixed(number_width(form)), align: :right }]
+    + ["1st", "2nd", "3rd", "4th"].map(title => ui.TableColumn {
+      title,
+      width: :fixed(entry_width(form)),
+      align: :right,
+    })
+    + [ui.TableColumn { title: "Under", width: :fixed(under_width) }]
+}
+
+fn number_width(form: Form) -> Size { max(3, "?{form.crossings.size + 1}".size) }
+
+fn entry_width(form: Form) -> Size {
+  var largest = form.typed else 0
+  for crossing in form.crossings {
+    for strand in crossing.strands { largest = max(largest, strand else 0) }
+  }
+
+  max(4, "!{largest}".size)
+}
+
+// The columns, the five gaps between them, and room for a scrollbar.
+pub fn width(form: Form) -> Size {
+  number_width(form) + 4 * entry_width(form) + under_width + 5 + 2
+}
 
 // Returns the row that's selected, which a click or the wheel may have changed.
 pub fn show(form: Form, found: Mistakes) -> Size {
   selected = ui.table_list(
     "crossings",
-    columns,
+    columns(form),
     form.crossings.size + 1,
     form.row,
     takes_focus: false,
@@ -67,12 +87,12 @@ fn draw_crossing(edit frame: Frame, form: Form) {
 
   for place in 0..4 {
     text = entry_text(form, form.row, place)
-    width = text.char_count()
+    length = text.char_count()
     (column, row) = match place {
-      0 => (middle - width / 2, 4)
+      0 => (middle - length / 2, 4)
       1 => (middle + 6, 2)
-      2 => (middle - width / 2, 0)
-      else => (middle - 5 - width, 2)
+      2 => (middle - length / 2, 0)
+      else => (middle - 5 - length, 2)
     }
 
     frame.put(column, row, text, Style {

@@ -6,7 +6,6 @@ import ./dialogs
 import ./form_view
 import ./report { Line, Tone }
 
-const form_width = 36
 const scroll_rows = 8
 const key_summary = "0-9 label  Space next  u under  z undo  s save  o open  n new  ? help  q quit"
 
@@ -23,6 +22,7 @@ table style_of(tone: Tone) -> Style {
 pub fn show(edit app: App) {
   ui.intercept_keys(event => event is :key(key, mods) and press(edit app, key, mods))
   ui.row(height: :fill, () => {
+    form_width = form_view.width(app.form) + 2  // for the border
     ui.panel("Crossings, counterclockwise", width: :fixed(form_width), () => {
       row = form_view.show(app.form, app.findings.mistakes)
       if row != app.form.row { app.change_form(form => form.move_to(row, form.column)) }

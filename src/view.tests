@@ -263,3 +263,8 @@ test "? explains the keys, and the form takes none until it's closed" {
   window.press(escape)
   expect window.app.dialog is none
 }
+
+test "the form widens to show long labels" {
+  expect after("1000001 1000002 1000002 1000001 ").screen
+    .contains("1000001  1000002  1000002  1000001 1st+3rd")
+}
