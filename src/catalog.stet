@@ -20,8 +20,40 @@ pub fn entries(book: Notebook, earlier: [Entry] = []) -> List<Entry> {
 pub data PossibleMatch { name: Name, likeness: Likeness }
 
 pub fn possible_matches(catalog: [Entry], mine: Results) -> List<PossibleMatch> {
+  claim every entry in catalog {
+    if entry.outcome is :known(theirs)
+        and agree(mine, theirs)
+        and mine.normalized == theirs.normalized {
+      result.has(PossibleMatch { name: entry.name, likeness: :same_results })
+    }
+  }
+
+  claim every entry in catalog {
+    if entry.outcome is :known(theirs)
+        and agree(mine, theirs)
+        and mine.normalized == theirs.normalized.mirrored() {
+      result.any(found => found.name == entry.name)
+    }
+  }
+
+  claim every found in result {
+    any entry in catalog {
+      entry.name == found.name
+        and entry.outcome is :known(theirs)
+        and agree(mine, theirs)
+        and mine.normalized
+          == if found.likeness is :same_results {
+            theirs.normalized
+          } else {
+            theirs.normalized.mirrored()
+          }
+    }
+  }
+
   catalog.filter_map(entry => {
     :known(theirs) = entry.outcome else return none
     PossibleMatch { name: entry.name, likeness: try mine.likeness(theirs) }
   })
 }
+
+spec fn agree(a: Results, b: Results) -> Bool { a.loops == b.loops and a.colorings == b.colorings }

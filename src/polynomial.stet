@@ -10,9 +10,30 @@ pub fn one() -> Polynomial { Polynomial { terms: Map.of_pairs([(0, 1)]) } }
 
 pub fn Polynomial.coefficient(self, power: Int) -> Int { @terms.get(power) else 0 }
 
+spec fn is_int(n: Int) -> Bool { Int.min_value() <= n <= Int.max_value() }
+
+// The coefficient of any power, even one that's too large for an Int.
+spec fn exact(polynomial: Polynomial, power: Int) -> Int {
+  if is_int(power) { polynomial.terms.get(power) else 0 } else { 0 }
+}
+
 // Adds `other` times `factor` times A to the power `shift`.
 pub fn Polynomial.add_multiple(edit self, other: Polynomial, factor: Int, shift: Int) {
+  claim every power: Int {
+    exact(self, power) == exact(old self, power) + factor * exact(other, power - shift)
+  }
+
   for power, coefficient in other.terms {
+    invariant every each: Int {
+      exact(self, each)
+        == exact(old self, each)
+          + if is_int(each - shift) and _rest.has(each - shift) {
+            0
+          } else {
+            factor * exact(other, each - shift)
+          }
+    }
+
     sum = @coefficient(power + shift) + factor * coefficient
     if sum == 0 { _ = @terms.swap_remove(power + shift) } else { @terms[power + shift] = sum }
   }
@@ -20,8 +41,17 @@ pub fn Polynomial.add_multiple(edit self, other: Polynomial, factor: Int, shift:
 
 // Returns the polynomial with 1/A in place of A.
 pub fn Polynomial.mirrored(self) -> Polynomial {
+  claim every power: Int { exact(result, power) == exact(self, -power) }
+
   var mirror = Polynomial {}
-  for power, coefficient in @terms { mirror.terms[-power] = coefficient }
+  for power, coefficient in @terms {
+    invariant every each: Int {
+      exact(mirror, each) == if is_int(-each) and _rest.has(-each) { 0 } else { exact(self, -each) }
+    }
+
+    mirror.terms[-power] = coefficient
+  }
+
   mirror
 }
 

@@ -18,9 +18,39 @@ pub data Results {
 
 pub type Outcome = unfinished | too_large | known(Results)
 
-pub fn of(crossings: [Crossing]) -> Outcome { of_wiring(Wiring.of(crossings)) }
+pub fn of(crossings: [Crossing]) -> Outcome {
+  claim (result is not :unfinished)
+    == (crossings.size > 0
+      and uses_each_label_twice(crossings)
+      and flatness.is_flat(Wiring.of(crossings)))
+  claim if result is not :unfinished { (result is :known(_)) == (crossings.size <= 24) }
+
+  joined = Wiring.of(crossings)
+  proof no_loose_ends(crossings, joined)
+  of_wiring(joined)
+}
+
+spec fn uses_each_label_twice(crossings: [Crossing]) -> Bool {
+  every end in 0..4 * crossings.size {
+    any other in 0..4 * crossings.size { wiring.are_paired(crossings, end, other) }
+  }
+}
+
+proof fn no_loose_ends(crossings: [Crossing], joined: Wiring) {
+  require joined.mates.size == 4 * crossings.size
+  require every end, mate in joined.mates { wiring.is_mate(crossings, end, mate) }
+  claim uses_each_label_twice(crossings)
+    == every end in 0..joined.mates.size { joined.mates[end] != end }
+
+  prove every end in 0..joined.mates.size {
+    (joined.mates[end] != end) == wiring.are_paired(crossings, end, joined.mates[end])
+  }
+}
 
 fn of_wiring(joined: Wiring) -> Outcome {
+  claim (result is not :unfinished) == flatness.is_finished(joined)
+  claim if result is not :unfinished { (result is :known(_)) == (joined.unders.size <= 24) }
+
   if not flatness.is_finished(joined) { return :unfinished }
   if joined.crossing_count() > bracket.max_crossings { return :too_large }
 
