@@ -22,17 +22,10 @@ pub proof fn renumbering_changes_nothing(a: [Crossing], b: [Crossing]) {
     prove every end in 0..4 * a.size { first.mates[end] == second.mates[end] } by {
       same_mate(a, b, end, first.mates[end], second.mates[end])
     }
-
-    prove first.mates == second.mates
-    prove first.unders == second.unders
-    prove identical(first, second)
   }
 }
 
 proof fn same_mate(a: [Crossing], b: [Crossing], end: Int, in_a: Int, in_b: Int) {
   require is_renumbering(a, b), wiring.is_mate(a, end, in_a), wiring.is_mate(b, end, in_b)
   claim in_a == in_b
-
-  prove wiring.are_paired(a, end, in_a) == wiring.are_paired(b, end, in_a)
-  prove wiring.are_paired(a, end, in_b) == wiring.are_paired(b, end, in_b)
 }

@@ -25,25 +25,12 @@ pub fn of(crossings: [Crossing]) -> Outcome {
       and flatness.is_flat(Wiring.of(crossings)))
   claim if result is not :unfinished { (result is :known(_)) == (crossings.size <= 24) }
 
-  joined = Wiring.of(crossings)
-  proof no_loose_ends(crossings, joined)
-  of_wiring(joined)
+  of_wiring(Wiring.of(crossings))
 }
 
 spec fn uses_each_label_twice(crossings: [Crossing]) -> Bool {
   every end in 0..4 * crossings.size {
     any other in 0..4 * crossings.size { wiring.are_paired(crossings, end, other) }
-  }
-}
-
-proof fn no_loose_ends(crossings: [Crossing], joined: Wiring) {
-  require joined.mates.size == 4 * crossings.size
-  require every end, mate in joined.mates { wiring.is_mate(crossings, end, mate) }
-  claim uses_each_label_twice(crossings)
-    == every end in 0..joined.mates.size { joined.mates[end] != end }
-
-  prove every end in 0..joined.mates.size {
-    (joined.mates[end] != end) == wiring.are_paired(crossings, end, joined.mates[end])
   }
 }
 
