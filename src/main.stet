@@ -45,7 +45,7 @@ fn print_unsaved_work(edit app: App) {
   }
 }
 
-fn main() -> u8 {
+pub fn main() -> u8 {
   options = cli.read<Options>("knots") catch e { return cli.report(e) }
   path: Path = if options.notebook is some(file) { file.path() } else { "notebook.json" }
   var app = App.new(path) catch e {

@@ -1,6 +1,4 @@
 // Types into the built program, PROGRAM, on a terminal of its own, and checks what it draws.
-//
-// Keep this to starting, a key or two and quitting. Test whole screens with a ui.Session.
 import exec
 import net
 import settings
@@ -15,7 +13,8 @@ fn wait_for(terminal: net.Conn, edit screen: tui.Pane, text: Str) {
   }
 }
 
-fn main() {
+// Runs the program, types each group of keys and waits for the text that goes with it, and quits.
+fn session(steps: [(Text, Text)]) {
   program = settings.program("PROGRAM") else panic("PROGRAM isn't set")
   options = exec.Start {
     input: :terminal,
@@ -29,11 +28,41 @@ fn main() {
   terminal = Exec.stream(child, :input) else panic("it has no terminal")
   var screen = tui.Pane.new(80, 24, 0)
   wait_for(terminal, edit screen, "Crossings")
-  terminal.add("42".bytes)
-  wait_for(terminal, edit screen, "42_")
+  for (keys, expected) in steps {
+    terminal.add(keys.bytes)
+    wait_for(terminal, edit screen, expected)
+  }
+
   terminal.add("q".bytes)
 
   // Read to the end, since it can't end while the terminal's buffer is full.
   while tasks.limit_waits(10s, () => terminal.next()) is not none {}
   if not exec.wait_for_end(child) is :exited(0) { panic("it didn't end cleanly") }
+}
+
+// Returns the keys that enter two strings which twist around each other this many times.
+fn twists(count: Int) -> Text {
+  var keys = ""
+  for index in 0..count {
+    next = (index + 1) % count
+    keys.add("{2 * index} {2 * index + 1} {2 * next + 1} {2 * next} ")
+  }
+
+  keys
+}
+
+fn main() {
+  session([
+    ("1 4 2 5 3 6 4 1 5 2 6 3 ", "Bracket: A^7 - A^3 - A^-5"),
+    ("strefoil\r", "Saved as trefoil."),
+  ])
+
+  // The notebook outlasts the program. The others are the largest diagram that has results, and one
+  // that's larger than anybody would draw.
+  session([
+    (twists(3), "• trefoil"),
+    ("ny{twists(24)}", "Bracket: -A^70 + A^66"),
+    ("ny{twists(300)}", "only computed for up to 24"),
+    ("slong\r", "Saved as long."),
+  ])
 }

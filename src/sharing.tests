@@ -1,0 +1,43 @@
+// Runs two copies of the program on one simulated machine, with one notebook between them.
+import extra/tui
+import server/scenarios { HostProcess, becomes_true, read_file, start_command }
+import ./main
+
+fn screen(window: HostProcess) -> Text {
+  var pane = tui.Pane.new(80, 24, 0)
+  _ = pane.push(window.terminal_output().bytes)
+  pane.frame(0).text()
+}
+
+fn started() -> HostProcess {
+  window = start_command("", has_terminal: true)
+  expect becomes_true(5s, () => screen(window).contains("Crossings"))
+  window
+}
+
+test "two saves at the same time are both kept" with scenarios {
+  scenarios.run(main.main, autostart: false, () => {
+    (first, second) = (started(), started())
+    first.type_text("1 1 2 2 sone\r")
+    second.type_text("1 2 2 1 stwo\r")
+    expect becomes_true(
+      5s,
+      () => screen(first).contains("Saved as") and screen(second).contains("Saved as"),
+    )
+    expect read_file("notebook.json") is some(saved)
+      and saved.contains(`"one"`)
+      and saved.contains(`"two"`)
+  })
+}
+
+test "of two saves under one name at the same time, the later one asks" with scenarios {
+  scenarios.run(main.main, autostart: false, () => {
+    (first, second) = (started(), started())
+    first.type_text("1 1 2 2 skink\r")
+    second.type_text("1 2 2 1 skink\r")
+    expect becomes_true(5s, () => {
+      both = screen(first) + screen(second)
+      both.count("Saved as") == 1 and both.count("Are you sure?") == 1
+    })
+  })
+}
