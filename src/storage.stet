@@ -8,7 +8,12 @@ const longest_wait = 3s
 
 pub fn load(path: Path) -> Notebook {
   saved = io.read(path) catch io.Error { reason: :missing, .. } { return Notebook.new() }
-  json.decode_saved<Notebook>(saved)
+  decode(saved)
+}
+
+// An empty file, as `touch` makes, has nothing in it that a save could erase.
+fn decode(saved: [u8]) -> Notebook {
+  if saved.is_empty() { Notebook.new() } else { json.decode_saved<Notebook>(saved) }
 }
 
 // Changes the notebook as it is in the file now, and returns the result. If the file can't be read
@@ -16,12 +21,7 @@ pub fn load(path: Path) -> Notebook {
 pub fn update<E>(path: Path, change: readonly fn(edit Notebook) fails E) -> Notebook {
   var updated = Notebook.new()
   io.update(path, wait: longest_wait, contents => {
-    updated = if contents is some(saved) {
-      json.decode_saved<Notebook>(saved)
-    } else {
-      Notebook.new()
-    }
-
+    updated = decode(contents else [])
     change(edit updated)
     "{json.encode(updated)}\n".into_bytes()
   })

@@ -17,6 +17,13 @@ fn names() -> List<Text> { load(path).knots.keys().map(name => "{name}") }
 
 test "a missing file is an empty notebook" { expect names().is_empty() }
 
+test "so is an empty file" {
+  Fs.files[path] = []
+  expect names().is_empty()
+  save("a", "1 1 2 2")
+  expect names() == ["a"]
+}
+
 test "the file's format" {
   Fs.files[path] =
     copy `{"knots":{"draft":[{"strands":[1,1,2,null],"under":"first_and_third"}]}}`.bytes
