@@ -12,3 +12,18 @@
 4. The count of colorings and every coefficient are exact.
 5. An entry is listed when its results match mine, and only ever as a possible match.
 6. Saving never loses another entry in my notebook, and replaces one only if I opened it or agreed to.
+
+## Other rules
+- A label is any whole number from 0 to 2^63 - 1, and labels needn't be consecutive.
+- A label counts once the cursor leaves it, or another key acts on it. Esc drops one that's half typed.
+- A form with no crossings isn't a finished diagram. A loop with no crossings is entered with a kink, as `1 1 2 2`.
+- A partial diagram is flat if some way of filling its blanks and adding crossings would finish it.
+- Where strands can't all be drawn, the one whose second end is lower in the form gets the `!`, and regions are traced without it.
+- A label that's used three times or more joins nothing until that's mended.
+- Each separate piece of a diagram has its regions listed as if it were alone on the sphere.
+- Unfinished and impossible diagrams can be saved, but never match. A saved knot is listed among its own matches.
+- Names are compared exactly, once spaces around them are trimmed.
+- The notebook is read at the start, at `o` and at each save, so what another copy saves shows up then.
+- A file that isn't a notebook is refused and left alone. A missing or empty one is an empty notebook.
+- `q`, `n` and opening an entry ask before discarding unsaved work. After Ctrl-C or a signal, it's printed instead.
+- Undo goes back as far as the last `n` or opened entry. Removing an entry from the notebook can't be undone.
