@@ -212,10 +212,12 @@ test "an entry that another window has changed isn't replaced without a question
   expect first.screen.contains("Are you sure?") and in_notebook("a") == entered(trefoil)
 }
 
-test "a save that fails says so, and keeps the form" {
+test "a save that fails says so, and keeps the form and the notebook" {
+  _ = after("{trefoil}sb\r")
   Fs.free_bytes = 0
   window = after("{kink}sa\r")
   expect window.screen.contains("Not saved: ") and window.app.has_unsaved_work()
+  expect in_notebook("b") == entered(trefoil) and in_notebook("a") is none
 }
 
 test "matching entries are listed as possible matches, and not as proof" {
