@@ -1,5 +1,5 @@
 import ./crossing { Crossing }
-import ./samples { Twist, closed_braid, diagram }
+import ./samples { SketchSize, Twist, closed_braid, diagram, labels_of, sketch }
 
 fn written(code: Str) -> Text { of(Wiring.of(diagram(code))).text() }
 
@@ -16,7 +16,7 @@ fn state_sum(crossings: [Crossing]) -> Map<Int, Int> {
   for state in 0..1 << crossings.size {
     var power = 0, arcs = List<(Int, Int)>()
     for index, crossing in crossings {
-      [some(a), some(b), some(c), some(d)] = crossing.strands else panic("it has a blank")
+      [a, b, c, d] = labels_of(crossing)
       is_first_way = ((state >> index) & 1) == 1
       arcs.extend(if is_first_way { [(a, b), (c, d)] } else { [(b, c), (d, a)] })
       power += if is_first_way == (crossing.under is :first_and_third) { 1 } else { -1 }
@@ -47,15 +47,65 @@ fn count_loops(take arcs: List<(Int, Int)>) -> Int {
   loops
 }
 
+fn with_terms(terms: Map<Int, Int>) -> Polynomial {
+  var sum = polynomial.zero()
+  for power, coefficient in terms { sum.add_multiple(polynomial.one(), coefficient, power) }
+  sum
+}
+
 test "it equals the sum over all states" (twists: List<Twist>) {
   if twists.is_empty() { return }
   crossings = closed_braid(twists.first_items(9))
-  var expected = polynomial.zero()
-  for power, coefficient in state_sum(crossings) {
-    expected.add_multiple(polynomial.one(), coefficient, power)
+  expect of(Wiring.of(crossings)) == with_terms(state_sum(crossings))
+}
+
+// Kauffman's rule, applied to the labels of the first crossing. It reaches 24 crossings of a sketch
+// because it remembers the bracket of each diagram that's left.
+fn by_rule(crossings: [Crossing], edit seen: Map<List<Crossing>, Map<Int, Int>>) -> Map<Int, Int> {
+  first = crossings.first() else return Map.of_pairs([(0, 1)])
+  if seen.get(crossings) is some(terms) { return terms }
+
+  [a, b, c, d] = labels_of(first)
+  sign = if first.under is :first_and_third { 1 } else { -1 }
+  var total = Map<Int, Int>()
+  for (shift, arcs) in [(sign, [a, b, c, d]), (-sign, [b, c, d, a])] {
+    // Each arc either closes a loop, or merges two strands under the smaller of their labels.
+    var rest = copy crossings[1..], ends = copy arcs, loops = if rest.is_empty() { -1 } else { 0 }
+    for at in [0, 2] {
+      (kept, merged) = (min(ends[at], ends[at + 1]), max(ends[at], ends[at + 1]))
+      if kept == merged { loops += 1 }
+      rest = samples.relabeled(rest, label => if label == merged { kept } else { label })
+      for edit end in ends {
+        if end == merged { end = kept }
+      }
+    }
+
+    for power, coefficient in by_rule(rest, edit seen) {
+      for (more, factor) in loop_terms(loops) {
+        total.get_or_insert(power + shift + more, 0) += factor * coefficient
+      }
+    }
   }
 
-  expect of(Wiring.of(crossings)) == expected
+  seen[copy crossings] = total
+  total
+}
+
+table loop_terms(loops: Int) -> List<(Int, Int)> {
+  0    => [(0, 1)]
+  1    => [(2, -1), (-2, -1)]
+  else => [(4, 1), (0, 2), (-4, 1)]
+}
+
+test "a small sketch has the sum over all states" (size: SketchSize, seed: u64) {
+  crossings = sketch(size.ceil_div(3), seed)
+  expect of(Wiring.of(crossings)) == with_terms(state_sum(crossings))
+}
+
+test "a sketch of any size follows Kauffman's rule" (size: SketchSize, seed: u64) {
+  crossings = sketch(each(size, 24), seed)
+  var seen = Map<List<Crossing>, Map<Int, Int>>()
+  expect of(Wiring.of(crossings)) == with_terms(by_rule(crossings, edit seen))
 }
 
 test "the most separate kinks give (-A^3)^24 d^23, whose coefficients are binomial" {

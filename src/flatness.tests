@@ -1,5 +1,5 @@
 import ./crossing { Crossing }
-import ./samples { Twist, closed_braid, diagram }
+import ./samples { SketchSize, Twist, closed_braid, diagram, recopied, sketch }
 import ./tracing
 
 fn wired(code: Str) -> Wiring { Wiring.of(diagram(code)) }
@@ -73,9 +73,21 @@ test "no part of a flat drawing is blamed" (twists: List<Twist>, blanks: List<u8
   expect is_flat(braid.cut(end => blanks.any(blank => blank == end)))
 }
 
-test "two entries swapped in a flat drawing" (twists: List<Twist>, at: u8, a: u8, b: u8) {
-  if twists.is_empty() { return }
-  var crossings = closed_braid(twists)
+test "no part of a sketch is blamed" (size: SketchSize, seed: u64, blanks: List<u8>) {
+  drawn = Wiring.of(recopied(sketch(2 * size, seed), seed))
+  expect is_finished(drawn) and fits_on_spheres(drawn)
+  expect is_flat(drawn.cut(end => blanks.any(blank => blank == end)))
+}
+
+test "two entries swapped in a braid" (twists: List<Twist>, at: u8, a: u8, b: u8) {
+  if not twists.is_empty() { check_swap(closed_braid(twists), at, a, b) }
+}
+
+test "two entries swapped in a sketch" (size: SketchSize, seed: u64, at: u8, a: u8, b: u8) {
+  check_swap(recopied(sketch(size, seed), seed), at, a, b)
+}
+
+fn check_swap(take crossings: List<Crossing>, at: u8, a: u8, b: u8) {
   culprit = Int(at) % crossings.size
   crossings[culprit].strands.swap(a % 4, b % 4)
   damaged = Wiring.of(crossings)

@@ -1,5 +1,4 @@
-import random
-import ./samples { Lane, Twist, closed_braid, diagram, relabeled }
+import ./samples { Lane, SketchSize, Twist, closed_braid, diagram, recopied, sketch }
 
 fn known(crossings: [Crossing]) -> Results {
   :known(results) = of(crossings) else panic("it has no results")
@@ -29,23 +28,38 @@ test "the trefoil is like its mirror image, and unlike the figure eight" {
   expect left.likeness(known(diagram(samples.figure_eight))) is none
 }
 
-test "it doesn't matter how a sketch is copied" (twists: List<Twist>, seed: u64) {
+test "it doesn't matter how a braid is copied" (twists: List<Twist>, seed: u64) {
   original = closed_braid(twists.first_items(24))
-  var rng = random.new(seed), numbers: List<Int> = List.filled_by(60, index => 1000 * index)
-  rng.shuffle(edit numbers)
+  expect of(recopied(original, seed)) == of(original)
+}
 
-  // The copy has other numbers, another order of crossings, and other first strands.
-  var copied = relabeled(original, label => numbers[label])
-  rng.shuffle(edit copied)
-  for edit crossing in copied {
-    for _ in 0..rng.below(4) {
-      [a, b, c, d] = crossing.strands
-      crossing.strands = [b, c, d, a]
-      crossing.switch()
-    }
+test "it doesn't matter how a sketch is copied" (size: SketchSize, seed: u64) {
+  original = sketch(each(size, 24), seed)
+  expect known(recopied(original, seed)) == known(original)
+}
+
+// The Jones polynomial of the (p, q) torus knot is t^((p - 1)(q - 1)/2), times
+// 1 - t^(p + 1) - t^(q + 1) + t^(p + q), over 1 - t^2.
+test "the (5, 6) torus knot, which has 24 crossings, has the Jones polynomial of the formula" {
+  torus = closed_braid(List.filled_by(24, index => twist(index % 4)))
+  expect known(torus).normalized.text() == "A^-40 + A^-48 + A^-56 - A^-68 - A^-76"
+}
+
+// Both are theorems about the Jones polynomial V, so they tie the three results to each other:
+// V(1) is (-2)^(loops - 1), and there are 3 |V(w)|^2 colorings, where w is a sixth root of 1.
+test "the loops and colorings are those that the polynomial implies" (size: SketchSize, seed: u64) {
+  found = known(sketch(each(size, 24), seed))
+  var at_one = 0, by_root = [0; 6]
+  for power in -200..200 {
+    at_one += found.normalized.coefficient(power)
+    by_root[power.floor_div(4).floor_mod(6)] += found.normalized.coefficient(power)
   }
 
-  expect of(copied) == of(original)
+  // This is V(w) as x + yw, since w^2 is w - 1.
+  x = by_root[0] - by_root[2] - by_root[3] + by_root[5]
+  y = by_root[1] + by_root[2] - by_root[4] - by_root[5]
+  expect at_one == Int(-2).pow(found.loops - 1)
+  expect found.colorings == 3 * (x * x + x * y + y * y)
 }
 
 test "Reidemeister moves keep a match" (twists: List<Twist>, is_positive: Bool) {
@@ -69,4 +83,10 @@ test "switching every crossing mirrors the results" (twists: List<Twist>) {
   for edit crossing in crossings { crossing.switch() }
   expect known(crossings).normalized == original.normalized.mirrored()
   expect known(crossings).likeness(original) is not none
+}
+
+test "sketches are knotted, and not just tangles of kinks" {
+  found = List.filled_by(100, seed => known(sketch(24, u64(seed))))
+  expect found.count(each => each.loops == 1 and each.normalized != polynomial.one()) >= 5
+  expect found.any(each => each.loops > 3) and found.any(each => each.colorings > 9)
 }

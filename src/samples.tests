@@ -1,4 +1,5 @@
-// Diagrams for the tests: some from the knot tables, and any number made from braids.
+// Diagrams for the tests: some from the knot tables, and any number of braids and sketches.
+import random
 import ./crossing { Crossing, Label }
 
 // Reads the notation of the knot tables, in which the first and third strands pass underneath.
@@ -48,4 +49,70 @@ pub fn relabeled(crossings: [Crossing], new_label: fn(Label) -> Label) -> List<C
   }
 
   result
+}
+
+// How many crossings a sketch has, up to the most that have results.
+pub type SketchSize = Int where 1 <= it <= 24
+
+// Draws any flat diagram, and not only a braid. It keeps a ring of strands that reach outward, and
+// puts each crossing on up to four of them that are side by side, so no two strands ever meet.
+pub fn sketch(size: Size, seed: u64) -> List<Crossing> {
+  var rng = random.new(seed), ring = List<Label>(), crossings = List<Crossing>()
+  width = 4 + 2 * rng.below(5)
+  for index in 0..size {
+    // The ring grows to about that width, and shrinks again in time for the last crossing.
+    is_growing = ring.size < min(width, 2 * (size - index))
+    usual = if is_growing { 1 + rng.below(2) } else { 2 + rng.below(2) }
+    met = take_neighbors(edit ring, if rng.below(12) == 0 { rng.below(5) } else { usual }, edit rng)
+    fresh: List<Label> = List.filled_by(4 - met.size, place => 4 * index + place)
+    [a, b, c, d] = (met + fresh.reversed()) else panic("a crossing has four strands")
+    ring.append(fresh)
+
+    // Strands mostly go over and under by turns, or most of the crossings would cancel.
+    var crossing = Crossing { strands: [a, b, c, d] }
+    if crossings.get(a / 4) is some(earlier) and earlier.strands.find(a) is some(place) {
+      if earlier.under.has(place) { crossing.switch() }
+    }
+
+    if rng.below(8) == 0 { crossing.switch() }
+    crossings.push(crossing)
+  }
+
+  while take_neighbors(edit ring, 2, edit rng) is [kept, merged] {
+    crossings = relabeled(crossings, label => if label == merged { kept } else { label })
+  }
+
+  crossings
+}
+
+// Turns the ring at random, and takes up to `count` strands from its end.
+fn take_neighbors(edit ring: List<Label>, count: Int, edit rng: random.Rng) -> List<Label> {
+  turn = rng.below(ring.size + 1)
+  ring = ring[turn..] + ring[..turn]
+  ring.split_off(max(ring.size - count, 0))
+}
+
+// The same drawing, with other numbers, another order of crossings, and other first strands.
+pub fn recopied(original: [Crossing], seed: u64) -> List<Crossing> {
+  var rng = random.new(seed)
+  var numbers: List<Int> = List.filled_by(4 * original.size + 5, index => 1000 * index)
+  rng.shuffle(edit numbers)
+
+  var copied = relabeled(original, label => numbers[label])
+  rng.shuffle(edit copied)
+  for edit crossing in copied {
+    for _ in 0..rng.below(4) {
+      [a, b, c, d] = crossing.strands
+      crossing.strands = [b, c, d, a]
+      crossing.switch()
+    }
+  }
+
+  copied
+}
+
+// The labels of a crossing that has no blanks.
+pub fn labels_of(crossing: Crossing) -> [Int; 4] {
+  [some(a), some(b), some(c), some(d)] = crossing.strands else panic("it has a blank")
+  [a, b, c, d]
 }
