@@ -23,7 +23,7 @@
 - Each separate piece of a diagram has its regions listed as if it were alone on the sphere.
 - Unfinished and impossible diagrams can be saved, but never match. A saved knot is listed among its own matches.
 - Names are compared exactly, once spaces around them are trimmed.
-- The notebook is read at the start, at `o` and at each save, so what another copy saves shows up then.
+- The notebook is read at the start, at `o`, and at each save or removal that succeeds or finds the entry changed. What another copy saves shows up then.
 - A file that isn't a notebook is refused and left alone. A missing or empty one is an empty notebook.
 - `q`, `n` and opening an entry ask before discarding unsaved work. After Ctrl-C or a signal, it's printed instead.
 - Undo goes back as far as the last `n` or opened entry. Removing an entry from the notebook can't be undone.

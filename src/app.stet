@@ -114,7 +114,9 @@ pub fn App.save(edit self, name: Name, replacing: List<Crossing>?) {
     book => book.put(name, @form.crossings, replacing),
   ) catch e {
     match e {
-      Conflict(conflict) => @dialog = :replacing(Saved { name, crossings: conflict.found })
+      Conflict(conflict) => if @read_notebook() {
+        @dialog = :replacing(Saved { name, crossings: conflict.found })
+      }
       io.Error(problem) => @notice = "Not saved: {problem}"
       json.Error(problem) => @notice = "Not saved, since the notebook is damaged: {problem}"
     }
@@ -127,12 +129,21 @@ pub fn App.save(edit self, name: Name, replacing: List<Crossing>?) {
   @notice = "Saved as {name}."
 }
 
-// Reads the notebook again, since another copy of the program may have changed it.
+// Reads the notebook again, since another copy of the program may have changed it. If it can't, it
+// says why and returns false.
+fn App.read_notebook(edit self) -> Bool {
+  book = storage.load(@notebook_path) catch e {
+    @notice = "Can't read the notebook: {e}"
+    return false
+  }
+
+  @use_notebook(book)
+  true
+}
+
 pub fn App.browse(edit self) {
   @change_form(form => form.enter_typed())
-  book = storage.load(@notebook_path) catch e { return @notice.add("Can't read the notebook: {e}") }
-  @use_notebook(book)
-  @dialog = :browsing(0)
+  if @read_notebook() { @dialog = :browsing(0) }
 }
 
 pub fn App.remove(edit self, entry: Saved) {
@@ -140,10 +151,12 @@ pub fn App.remove(edit self, entry: Saved) {
     @notebook_path,
     book => book.remove(entry.name, entry.crossings),
   ) catch e {
-    @notice = match e {
-      Conflict(_) => "Not removed, since {entry.name} has just been changed."
-      io.Error(problem) => "Not removed: {problem}"
-      json.Error(problem) => "Not removed, since the notebook is damaged: {problem}"
+    match e {
+      Conflict(_) => if @read_notebook() {
+        @notice = "Not removed, since {entry.name} has just been changed."
+      }
+      io.Error(problem) => @notice = "Not removed: {problem}"
+      json.Error(problem) => @notice = "Not removed, since the notebook is damaged: {problem}"
     }
 
     return

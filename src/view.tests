@@ -1,37 +1,13 @@
-// A Session runs the view with no terminal.
 import system { FakeDisk }
 import ./crossing { Crossing }
 import ./mistakes
 import ./storage
+import ./window { Window, backspace, delete, down, end, escape, home, left, path, up }
 
 with Fs, Disk, FileInfo, FileControl = FakeDisk.new()
 
-const path = "notebook.json"
-const escape = "\x1b"
-const up = "\x1b[A"
-const down = "\x1b[B"
-const left = "\x1b[D"
-const home = "\x1b[H"
-const end = "\x1b[F"
-const delete = "\x1b[3~"
-const backspace = "\x7f"
-
-type Window { app: App, session: ui.Session, screen: Text = "" }
-
-fn Window.press(edit self, keys: Str) {
-  @session.send_keys(keys)
-  frame = @session.render((edit provider) => with ui.View = edit provider { show(edit @app) })
-  @screen = frame.text()
-}
-
-// Returns whether the right-hand panel has this text, wherever its lines wrap.
-fn Window.reports(self, text: Str) -> Bool {
-  rows = @screen.lines().filter_map(line => line.cut_text("││").1)
-  rows.join(" ").replace("│", " ").replace("┃", " ").words().list().join(" ").contains(text)
-}
-
 fn after(keys: Str) -> Window {
-  var window = Window { app: App.new(path), session: ui.Session.new((80, 24)) }
+  var window = Window((80, 24))
   window.press(keys)
   window
 }
@@ -210,6 +186,15 @@ test "an entry that another window has changed isn't replaced without a question
   _ = after("{trefoil}sa\ry")
   first.press("us\r")
   expect first.screen.contains("Are you sure?") and in_notebook("a") == entered(trefoil)
+}
+
+test "a diagram that turns out to have been replaced is no longer saved, or a match" {
+  var first = after("{kink}sa\ro")
+  _ = after("{trefoil}sa\ry")
+  for keys in each(["x", "y"], [escape, "s\rn"]) { first.press(keys) }
+  expect in_notebook("a") == entered(trefoil) and first.reports("Possible matches: 0")
+  first.press("q")
+  expect first.screen.contains("Discard it?") and not first.session.has_quit()
 }
 
 test "a save that fails says so, and keeps the form and the notebook" {

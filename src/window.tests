@@ -1,0 +1,32 @@
+// The program in a window with no terminal, for the tests that press keys.
+import extra/term_ui as ui
+import ./app { App }
+import ./view
+
+pub const path = "notebook.json"
+pub const escape = "\x1b"
+pub const up = "\x1b[A"
+pub const down = "\x1b[B"
+pub const left = "\x1b[D"
+pub const home = "\x1b[H"
+pub const end = "\x1b[F"
+pub const delete = "\x1b[3~"
+pub const backspace = "\x7f"
+
+pub data Window { app: App, session: ui.Session, screen: Text = "" }
+
+pub fn Window.new(size: (Int, Int)) -> Window {
+  Window { app: App.new(path), session: ui.Session.new(size) }
+}
+
+pub fn Window.press(edit self, keys: Str) {
+  @session.send_keys(keys)
+  frame = @session.render((edit provider) => with ui.View = edit provider { view.show(edit @app) })
+  @screen = frame.text()
+}
+
+// Returns whether the right-hand panel has this text, wherever its lines wrap.
+pub fn Window.reports(self, text: Str) -> Bool {
+  rows = @screen.lines().filter_map(line => line.cut_text("││").1)
+  rows.join(" ").replace("│", " ").replace("┃", " ").words().list().join(" ").contains(text)
+}
