@@ -1,6 +1,7 @@
 // A diagram with its labels taken off: which ends are joined, and which pass underneath. All that's
 // computed about a diagram starts from here, so none of it can depend on the numbering.
 import ./crossing { Crossing, Label, Place, Under }
+import ./sphere
 
 // Where a strand meets a crossing. Crossing c has the ends 4c to 4c + 3, one for each place.
 pub type End = Size
@@ -64,6 +65,7 @@ pub type Wiring {
   pub readonly mates: List<End>,
   pub readonly unders: List<Under>,
 }
+  claim @mates.size == 4 * @unders.size and sphere.are_mates(@mates)
 
 // Two ends are joined if they're the only two with their label.
 pub fn Wiring.of(crossings: [Crossing]) -> Wiring {
