@@ -4,6 +4,7 @@ import ./colorings
 import ./crossing { Crossing }
 import ./flatness
 import ./polynomial { Polynomial }
+import ./sphere
 import ./tracing { Loop }
 import ./wiring { Wiring, crossing_of, opposite, turned }
 
@@ -22,7 +23,7 @@ pub fn of(crossings: [Crossing]) -> Outcome {
   claim (result is not :unfinished)
     == (crossings.size > 0
       and uses_each_label_twice(crossings)
-      and flatness.is_flat(Wiring.of(crossings)))
+      and sphere.is_drawing(Wiring.of(crossings).mates))
   claim if result is not :unfinished { (result is :known(_)) == (crossings.size <= 24) }
 
   of_wiring(Wiring.of(crossings))
@@ -35,7 +36,7 @@ spec fn uses_each_label_twice(crossings: [Crossing]) -> Bool {
 }
 
 fn of_wiring(joined: Wiring) -> Outcome {
-  claim (result is not :unfinished) == flatness.is_finished(joined)
+  claim (result is not :unfinished) == (joined.mates.size > 0 and sphere.is_drawing(joined.mates))
   claim if result is not :unfinished { (result is :known(_)) == (joined.unders.size <= 24) }
 
   if not flatness.is_finished(joined) { return :unfinished }
