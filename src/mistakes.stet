@@ -1,7 +1,9 @@
 // Finds the entries that can't belong to a flat drawing, and the crossings that may be to blame.
 import ./crossing { Crossing, Label }
+import ./euler
 import ./flatness { Blocked }
-import ./wiring { End, Wiring }
+import ./sphere
+import ./wiring { End, Wiring, label_at }
 
 pub data Overused { label: Label, ends: List<End> }
 
@@ -15,15 +17,65 @@ pub data Mistakes {
 }
 
 pub fn find(crossings: [Crossing]) -> Mistakes {
+  claim result.overused.is_empty() == not has_third_use(crossings)
+  claim result.blocked.is_empty() == euler.is_sound(Wiring.of(crossings).mates)
+
+  // Nothing is marked while there's some way to finish the diagram.
+  claim if can_be_finished(crossings) {
+    result.is_empty()
+      and result.likely_crossings().is_empty()
+      and every end: End { not result.blames(end) }
+  }
+
   joined = Wiring.of(crossings)
+  proof nothing_to_blame(crossings, joined.mates)
   suspects = flatness.suspects(joined)
   Mistakes {
-    overused: wiring.ends_by_label(crossings)
-      .filter_map((label, ends) => if ends.size > 2 { Overused { label, ends } } else { none }),
+    overused: overused_labels(crossings),
     blocked: flatness.blocked_strands(joined),
     reversed: suspects.filter(index => fits_reversed(crossings, index)),
     suspects,
   }
+}
+
+spec fn can_be_finished(crossings: [Crossing]) -> Bool {
+  any whole: List<Crossing> {
+    any mates: List<Int> { is_way_to_finish(crossings, whole, mates) }
+  }
+}
+
+// `whole` is the same diagram with its blanks filled and perhaps more crossings. It uses each label
+// at exactly two ends, which `mates` pairs, and it can be drawn on a sphere.
+spec fn is_way_to_finish(crossings: [Crossing], whole: [Crossing], mates: [Int]) -> Bool {
+  mates.size == 4 * whole.size
+    and is_start_of(crossings, whole)
+    and every end in 0..mates.size { wiring.are_paired(whole, end, mates[end]) }
+    and sphere.is_drawing(mates)
+}
+
+spec fn is_start_of(crossings: [Crossing], whole: [Crossing]) -> Bool {
+  crossings.size <= whole.size and every end in 0..4 * crossings.size {
+    label_at(crossings, end) is none or label_at(crossings, end) == label_at(whole, end)
+  }
+}
+
+spec fn has_third_use(crossings: [Crossing]) -> Bool {
+  any third in 0..4 * crossings.size {
+    any second in 0..third {
+      any first in 0..second {
+        label_at(crossings, first) is not none
+          and label_at(crossings, first) == label_at(crossings, second)
+          and label_at(crossings, first) == label_at(crossings, third)
+      }
+    }
+  }
+}
+
+fn overused_labels(crossings: [Crossing]) -> List<Overused> {
+  claim result.is_empty() == not has_third_use(crossings)
+
+  wiring.ends_by_label(crossings)
+    .filter_map((label, ends) => if ends.size > 2 { Overused { label, ends } } else { none })
 }
 
 fn fits_reversed(crossings: [Crossing], index: Size) -> Bool {
@@ -42,4 +94,32 @@ pub fn Mistakes.blames(self, end: End) -> Bool {
 // Reading a crossing clockwise is such an easy slip that it's preferred to other explanations.
 pub fn Mistakes.likely_crossings(self) -> [Size] {
   if @reversed.is_empty() { @suspects } else { @reversed }
+}
+
+proof fn nothing_to_blame(crossings: [Crossing], so_far: [Int]) {
+  require so_far.size == 4 * crossings.size and sphere.are_mates(so_far)
+  require every end, mate in so_far { wiring.is_mate(crossings, end, mate) }
+  claim if can_be_finished(crossings) { euler.is_sound(so_far) and not has_third_use(crossings) }
+
+  prove every whole: List<Crossing> {
+    every mates: List<Int> {
+      if is_way_to_finish(crossings, whole, mates) {
+        euler.is_sound(so_far) and not has_third_use(crossings)
+      }
+    }
+  } by {
+    prove every end in 0..so_far.size { so_far[end] == end or so_far[end] == mates[end] } by {
+      same_strand(crossings, whole, end, so_far[end], mates[end])
+    }
+
+    euler.drawings_are_sound(mates)
+    euler.parts_are_sound(so_far, mates)
+  }
+}
+
+proof fn same_strand(crossings: [Crossing], whole: [Crossing], end: Int, so_far: Int, mate: Int) {
+  require is_start_of(crossings, whole),
+    wiring.is_mate(crossings, end, so_far),
+    wiring.are_paired(whole, end, mate)
+  claim so_far == end or so_far == mate
 }
