@@ -13,8 +13,26 @@ pub fn Polynomial.coefficient(self, power: Int) -> Int { @terms.get(power) else 
 spec fn is_int(n: Int) -> Bool { Int.min_value() <= n <= Int.max_value() }
 
 // The coefficient of any power, even one that's too large for an Int.
-spec fn exact(polynomial: Polynomial, power: Int) -> Int {
+pub spec fn exact(polynomial: Polynomial, power: Int) -> Int {
   if is_int(power) { polynomial.terms.get(power) else 0 } else { 0 }
+}
+
+// No term has a power that's further than this from 0.
+pub spec fn is_within(polynomial: Polynomial, reach: Int) -> Bool {
+  every power: Int { -reach <= power <= reach or exact(polynomial, power) == 0 }
+}
+
+// No coefficient is further than this from 0.
+pub spec fn is_below(polynomial: Polynomial, limit: Int) -> Bool {
+  every power: Int { -limit <= exact(polynomial, power) <= limit }
+}
+
+proof fn few_terms(polynomial: Polynomial) {
+  claim if is_within(polynomial, 1000) { polynomial.terms.size <= 2001 }
+
+  if is_within(polynomial, 1000) {
+    pigeonhole_in_range(polynomial.terms.entry_list(), term => term.key, -1000, 1001)
+  }
 }
 
 // Adds `other` times `factor` times A to the power `shift`.
@@ -34,6 +52,7 @@ pub fn Polynomial.add_multiple(edit self, other: Polynomial, factor: Int, shift:
           }
     }
 
+    proof few_terms(self)
     sum = @coefficient(power + shift) + factor * coefficient
     if sum == 0 { _ = @terms.swap_remove(power + shift) } else { @terms[power + shift] = sum }
   }

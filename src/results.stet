@@ -3,7 +3,8 @@ import ./bracket
 import ./colorings
 import ./crossing { Crossing }
 import ./flatness
-import ./polynomial { Polynomial }
+import ./kauffman
+import ./polynomial { Polynomial, exact }
 import ./sphere
 import ./tracing { Loop }
 import ./wiring { Wiring, crossing_of, opposite, turned }
@@ -25,6 +26,7 @@ pub fn of(crossings: [Crossing]) -> Outcome {
       and uses_each_label_twice(crossings)
       and sphere.is_drawing(Wiring.of(crossings).mates))
   claim if result is not :unfinished { (result is :known(_)) == (crossings.size <= 24) }
+  claim if result is :known(known) { are_exact(known, Wiring.of(crossings)) }
 
   of_wiring(Wiring.of(crossings))
 }
@@ -35,9 +37,26 @@ spec fn uses_each_label_twice(crossings: [Crossing]) -> Bool {
   }
 }
 
+// The bracket is the sum over all states, and the normalized one is that times a power of -A^3.
+spec fn are_exact(known: Results, joined: Wiring) -> Bool {
+  every power: Int {
+    exact(known.bracket, power) == kauffman.coefficient(joined.mates, joined.unders, power)
+  } and any writhe: Int { is_untwisted(known.normalized, known.bracket, writhe) }
+}
+
+spec fn is_untwisted(normalized: Polynomial, drawn: Polynomial, writhe: Int) -> Bool {
+  opaque
+
+  every power: Int {
+    exact(normalized, power)
+      == (if writhe % 2 == 0 { 1 } else { -1 }) * exact(drawn, power + 3 * writhe)
+  }
+}
+
 fn of_wiring(joined: Wiring) -> Outcome {
   claim (result is not :unfinished) == (joined.mates.size > 0 and sphere.is_drawing(joined.mates))
   claim if result is not :unfinished { (result is :known(_)) == (joined.unders.size <= 24) }
+  claim if result is :known(known) { are_exact(known, joined) }
 
   if not flatness.is_finished(joined) { return :unfinished }
   if joined.crossing_count() > bracket.max_crossings { return :too_large }
@@ -45,14 +64,21 @@ fn of_wiring(joined: Wiring) -> Outcome {
   loops = tracing.loops(joined)
   writhe = loops.sum(each => self_writhe(joined, each))
   drawn_bracket = bracket.of(joined)
-  var normalized = polynomial.zero()
-  normalized.add_multiple(drawn_bracket, if writhe % 2 == 0 { 1 } else { -1 }, -3 * writhe)
+  normalized = untwisted(drawn_bracket, writhe)
   :known(Results {
     loops: loops.size,
     colorings: colorings.count(joined),
     bracket: drawn_bracket,
     normalized,
   })
+}
+
+fn untwisted(drawn: Polynomial, writhe: Int) -> Polynomial {
+  claim is_untwisted(result, drawn, writhe)
+
+  var normalized = polynomial.zero()
+  normalized.add_multiple(drawn, if writhe % 2 == 0 { 1 } else { -1 }, -3 * writhe)
+  normalized
 }
 
 // Adds up the signs of the crossings at which a loop meets itself. Those where two loops meet are
