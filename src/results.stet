@@ -1,5 +1,6 @@
 // The quantities that help to identify a knot, and when two sets of them match.
 import ./bracket
+import ./coloring_rules
 import ./colorings
 import ./crossing { Crossing }
 import ./flatness
@@ -37,11 +38,14 @@ spec fn uses_each_label_twice(crossings: [Crossing]) -> Bool {
   }
 }
 
-// The bracket is the sum over all states, and the normalized one is that times a power of -A^3.
+// The colorings and the bracket are those of their definitions, and the normalized bracket is the
+// bracket times a power of -A^3.
 spec fn are_exact(known: Results, joined: Wiring) -> Bool {
-  every power: Int {
-    exact(known.bracket, power) == kauffman.coefficient(joined.mates, joined.unders, power)
-  } and any writhe: Int { is_untwisted(known.normalized, known.bracket, writhe) }
+  known.colorings == coloring_rules.count(joined.mates, joined.unders)
+    and every power: Int {
+      exact(known.bracket, power) == kauffman.coefficient(joined.mates, joined.unders, power)
+    }
+    and any writhe: Int { is_untwisted(known.normalized, known.bracket, writhe) }
 }
 
 spec fn is_untwisted(normalized: Polynomial, drawn: Polynomial, writhe: Int) -> Bool {
