@@ -48,6 +48,8 @@ pub type App {
   // A line that's shown until the next key.
   pub notice: Text = "",
 }
+  // The marks, the results and the matches are always those of this form and these entries.
+  claim identical(@findings, examine(@form.crossings, @entries.value))
 
 // Fails if the notebook can't be read.
 pub fn App.new(notebook_path: Path) -> App {
@@ -55,11 +57,9 @@ pub fn App.new(notebook_path: Path) -> App {
   App { notebook_path, findings: examine([], entries), entries: Frozen.of(entries) }
 }
 
-fn App.refresh(edit self) { @findings = examine(@form.crossings, @entries.value) }
-
 fn App.use_notebook(edit self, book: Notebook) {
   @entries = Frozen.of(catalog.entries(book, @entries.value))
-  @refresh()
+  @findings = examine(@form.crossings, @entries.value)
 }
 
 pub fn App.change_form<E>(edit self, change: fn(edit Form) fails E) {
@@ -68,14 +68,14 @@ pub fn App.change_form<E>(edit self, change: fn(edit Form) fails E) {
   if @form.crossings == before.crossings { return }
   before.discard_typed()
   @history.push(Frozen.of(before))
-  @refresh()
+  @findings = examine(@form.crossings, @entries.value)
 }
 
 pub fn App.undo(edit self) {
   if @form.typed is not none { return @form.discard_typed() }
   earlier = @history.pop() else return @notice.add("There's nothing to undo.")
   @form = earlier.value
-  @refresh()
+  @findings = examine(@form.crossings, @entries.value)
 }
 
 pub fn App.type_digit(edit self, digit: Int) {
@@ -184,5 +184,5 @@ fn App.start_from(edit self, entry: Saved?) {
   @form = if entry is some(opened) { Form.new(opened.crossings) } else { Form.new() }
   @saved = entry
   @history.clear()
-  @refresh()
+  @findings = examine(@form.crossings, @entries.value)
 }

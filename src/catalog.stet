@@ -3,10 +3,20 @@ import ./crossing { Crossing }
 import ./notebook { Name, Notebook }
 import ./results { Likeness, Outcome, Results }
 
-pub data Entry { name: Name, crossings: List<Crossing>, outcome: Outcome }
+pub type Entry {
+  pub readonly name: Name,
+  pub readonly crossings: List<Crossing>,
+  pub readonly outcome: Outcome,
+}
+  // An entry's results are always those of its diagram.
+  claim identical(@outcome, results.of(@crossings))
 
 // Returns the entries in order of name. Results that are in `earlier` aren't worked out again.
 pub fn entries(book: Notebook, earlier: [Entry] = []) -> List<Entry> {
+  claim result.size == book.knots.size
+  claim every entry in result { book.knots.get(entry.name) == entry.crossings }
+  claim every name, _ in book.knots { result.any(entry => entry.name == name) }
+
   known = Map.of(earlier, entry => (entry.crossings, entry.outcome))
   book.knots
     .map((name, crossings) => Entry {
