@@ -1,3 +1,4 @@
+import random
 import ./crossing { Crossing }
 import ./samples { SketchSize, Twist, closed_braid, diagram, recopied, sketch }
 import ./tracing
@@ -65,6 +66,19 @@ fn check_all_from(crossings: [Crossing], from: End) -> Int {
 test "every diagram of three crossings is flat exactly if some completion fits on a sphere" {
   set_time_limit(120s)
   expect check_all_from(List.filled(3, Crossing {}), 0) == 140_152
+}
+
+test "a diagram that's flat so far can always be finished" (size: SketchSize, seed: u64) {
+  set_time_limit(120s)
+  var rng = random.new(seed), crossings = List.filled(size, Crossing {})
+  var blanks: List<End> = List.filled_by(4 * size, end => end)
+  rng.shuffle(edit blanks)
+  while blanks.pop() is some(first) {
+    at = blanks.find_where(second => is_flat(Wiring.of(joined(crossings, first, second))))
+    crossings = joined(crossings, first, blanks.remove(at else panic("no strand can be drawn")))
+  }
+
+  expect is_finished(Wiring.of(crossings)) and fits_on_spheres(Wiring.of(crossings))
 }
 
 test "no part of a flat drawing is blamed" (twists: List<Twist>, blanks: List<u8>) {
