@@ -17,6 +17,9 @@ pub fn turned(end: End) -> End { end - end % 4 + (end + 1) % 4 }
 pub fn opposite(end: End) -> End { end - end % 4 + (end + 2) % 4 }
 
 pub fn label_at(crossings: [Crossing], end: End) -> Label? {
+  // Many claims read labels through this.
+  claim result == crossings[end / 4].strands[end % 4]
+
   crossings[crossing_of(end)].strands[place_of(end)]
 }
 
