@@ -109,7 +109,6 @@ fn add_smoothing(
   shift = if end == finished.under_end(left[0]) { 1 } else { -1 }
   var smoothed = copy mates
   var loops = connect(edit smoothed, end, turned(end))
-  prove smoothed == skein.half_smoothed(mates, left[0], way)
   loops += connect(edit smoothed, opposite(end), turned(opposite(end)))
   prove smoothed == skein.smoothed(mates, left[0], way)
     and loops == skein.closed(mates, left[0], way)

@@ -51,12 +51,14 @@ fn equations(finished: Wiring) -> List<List<Int>> {
 
   var rows = List<List<Int>>()
   for end, mate in finished.mates {
+    // The rows say just what the rules say about the strands so far.
     invariant are_the_rules(rows, finished, end, 0)
 
     if end < mate { rows.push(same_color(finished.mates.size, end, mate)) }
   }
 
   for crossing in 0..finished.crossing_count() {
+    // And then about the crossings so far.
     invariant are_the_rules(rows, finished, finished.mates.size, crossing)
 
     under = finished.under_end(crossing)
@@ -158,14 +160,6 @@ fn clear_column(edit rows: List<List<Int>>, pivot: [Int], column: Size) {
   }
 
   for index in 0..rows.size {
-    invariant rows.size == old rows.size and every i in 0..rows.size {
-      if i < index {
-        elimination.is_cleared((old rows)[i], rows[i], pivot, column)
-      } else {
-        rows[i] == (old rows)[i]
-      }
-    }
-
     subtract(edit rows[index], rows[index][column] * pivot[column], pivot)
   }
 }
@@ -175,11 +169,7 @@ fn subtract(edit row: List<Int>, factor: Int, pivot: [Int]) {
   claim elimination.is_reduced(old row, row, pivot, factor, pivot.size)
 
   if factor == 0 { return }
-  for at, coefficient in pivot {
-    invariant elimination.is_reduced(old row, row, pivot, factor, at)
-
-    row[at] = (row[at] - factor * coefficient).floor_mod(3)
-  }
+  for at, coefficient in pivot { row[at] = (row[at] - factor * coefficient).floor_mod(3) }
 }
 
 proof fn two_terms(row: [Int], colors: [Int], a: Int, b: Int) {
@@ -205,7 +195,6 @@ proof fn three_terms(row: [Int], colors: [Int], a: Int, b: Int, c: Int) {
 
   elimination.dot_of_zeros(zeros(row.size), colors, row.size)
   elimination.dot_with_coefficient(zeros(row.size), colors, row.size, a, 1)
-  elimination.dot_with_coefficient(zeros(row.size).with_item_at(a, 1), colors, row.size, b, 1)
   elimination.dot_with_coefficient(
     zeros(row.size).with_item_at(a, 1).with_item_at(b, 1),
     colors,
@@ -222,13 +211,7 @@ proof fn solutions_are_colorings(finished: Wiring, rows: [List<Int>], colors: [I
     == coloring_rules.count_from(finished.mates, finished.unders, colors, ends)
   decreases ends
 
-  if ends == 0 {
-    painted = Painted { colors }
-    prove all_hold(rows, painted.colors)
-      == keeps_rules(painted.colors, finished, colors.size, finished.unders.size)
-    prove keeps_rules(colors, finished, colors.size, finished.unders.size)
-      == is_coloring(finished.mates, finished.unders, colors)
-  } else {
+  if ends > 0 {
     solutions_are_colorings(finished, rows, colors.with_item_at(ends - 1, 0), ends - 1)
     solutions_are_colorings(finished, rows, colors.with_item_at(ends - 1, 1), ends - 1)
     solutions_are_colorings(finished, rows, colors.with_item_at(ends - 1, 2), ends - 1)

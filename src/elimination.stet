@@ -103,11 +103,7 @@ proof fn one_term(was: Int, pivot: Int, factor: Int, value: Int) {
     times(value, (was - factor * pivot).floor_mod(3))
       - times(value, was)
       + times(times(value, pivot), factor % 3)
-  ).floor_mod(3) == 0 by {
-    cases factor
-    cases pivot
-    cases was
-  }
+  ).floor_mod(3) == 0
 }
 
 proof fn dot_of_reduced(
@@ -139,12 +135,6 @@ proof fn cleared_row(was: [Int], now: [Int], pivot: [Int], column: Int, values: 
   require is_cleared(was, now, pivot, column), is_row(pivot, values.size), pivot[column] != 0
   claim if holds(pivot, values.with_item_at(column, value)) {
     holds(was, values.with_item_at(column, value)) == holds(now, values)
-  }
-
-  prove now[column] == 0 by {
-    cases was[column] == 0
-    cases was[column] == 1
-    cases pivot[column] == 1
   }
 
   dot_with_value(now, values, values.size, column, value)
@@ -214,9 +204,15 @@ proof fn below_the_column(
 
   if count == 0 {
     one_value_fits(before[after.size], column, values)
-    cleared_rows(before, after, column, values, 0)
-    cleared_rows(before, after, column, values, 1)
-    cleared_rows(before, after, column, values, 2)
+
+    // Whichever value that is, the other rows hold with it just when the cleared ones do.
+    prove every value in 0..3 {
+      all_hold(before, values.with_item_at(column, value))
+        == (holds(before[after.size], values.with_item_at(column, value))
+          and all_hold(after, values))
+    } by {
+      cleared_rows(before, after, column, values, value)
+    }
   } else {
     below_the_column(before, after, column, values.with_item_at(count - 1, 0), count - 1)
     below_the_column(before, after, column, values.with_item_at(count - 1, 1), count - 1)
@@ -244,10 +240,6 @@ pub proof fn a_third_are_left(
         == solutions(before, values, count)
     } by {
       below_the_column(before, after, column, values.with_item_at(column, value), column)
-      prove every other in 0..3 {
-        values.with_item_at(column, value).with_item_at(column, other)
-          == values.with_item_at(column, other)
-      }
     }
   } else {
     a_third_are_left(before, after, column, values.with_item_at(count - 1, 0), count - 1)
@@ -263,9 +255,7 @@ pub proof fn all_are_left(before: [List<Int>], after: [List<Int>], values: [Int]
   claim solutions(after, values, count) == solutions(before, values, count)
   decreases count
 
-  if count == 0 {
-    dot_of_zeros(before[after.size], values, values.size)
-  } else {
+  if count > 0 {
     all_are_left(before, after, values.with_item_at(count - 1, 0), count - 1)
     all_are_left(before, after, values.with_item_at(count - 1, 1), count - 1)
     all_are_left(before, after, values.with_item_at(count - 1, 2), count - 1)

@@ -39,7 +39,6 @@ pub proof fn drawings_are_sound(mates: [Int]) {
   claim is_sound(mates) == sphere.is_drawing(mates)
 
   prove joined_ends(mates) == mates.size
-  prove every leader in 0..mates.size { loose_in(mates, regions(mates), leader) == 0 }
 }
 
 pub proof fn loose_after_joining(mates: [Int], a: Int, b: Int, leaders: [Int], leader: Int) {
@@ -109,7 +108,6 @@ pub proof fn shortfall_after_joining(mates: [Int], a: Int, b: Int) {
   prove joined_ends(after) == joined_ends(mates) + 2
   sphere.about_pieces(mates)
   sphere.about_regions(mates)
-  sphere.about_regions(after)
   sphere.regions_are_in_pieces(mates)
   sphere.joining_pieces(mates, a, b)
   sphere.joining_regions(mates, a, b)
@@ -148,16 +146,9 @@ proof fn growing_regions(mates: [Int]) {
   claim regions(grown(mates)) == with_four(regions(mates))
 
   (size, after) = (mates.size, grown(mates))
-  sphere.about_regions(mates)
   sphere.about_regions(after)
-  prove every end in 0..size { sphere.steps(after)[end] == sphere.steps(mates)[end] }
-  prove every end in size..size + 3 { sphere.steps(after)[end] == end + 1 }
-  prove regions(after)[size + 1] == regions(after)[size]
-    and regions(after)[size + 2] == regions(after)[size + 1]
-    and regions(after)[size + 3] == regions(after)[size + 2]
   sphere.same_in_regions(after, with_four(regions(mates)))
   sphere.same_in_regions(mates, regions(after)[..size])
-  groups.same_groups(regions(after), with_four(regions(mates)))
 }
 
 proof fn growing_pieces(mates: [Int]) {
@@ -168,10 +159,8 @@ proof fn growing_pieces(mates: [Int]) {
   sphere.about_pieces(mates)
   sphere.about_pieces(after)
   prove every end in 0..size { groups.fours(size + 4)[end] == groups.fours(size)[end] }
-  prove every end in size..size + 4 { groups.fours(size + 4)[end] == size }
   sphere.same_in_pieces(after, with_four(pieces(mates)))
   sphere.same_in_pieces(mates, pieces(after)[..size])
-  groups.same_groups(pieces(after), with_four(pieces(mates)))
 }
 
 proof fn growing_groups(mates: [Int], leaders: [Int]) {
@@ -180,7 +169,6 @@ proof fn growing_groups(mates: [Int], leaders: [Int]) {
   claim is_even(grown(mates), with_four(leaders)) == is_even(mates, leaders)
 
   size = mates.size
-  range_list_join(0, size, size + 4)
   prove range_list(size, size + 4) == [size, size + 1, size + 2, size + 3]
   prove every leader in 0..size + 4 {
     loose_in(grown(mates), with_four(leaders), leader)
@@ -208,7 +196,6 @@ proof fn growing_loose(mates: [Int], leaders: [Int], leader: Int) {
     }
 
   (size, after, more) = (mates.size, grown(mates), with_four(leaders))
-  range_list_join(0, size, size + 4)
   count_same(
     range_list(0, size),
     end => after[end] == end and more.get(end) == leader,
@@ -216,7 +203,6 @@ proof fn growing_loose(mates: [Int], leaders: [Int], leader: Int) {
   )
   prove range_list(size, size + 4).count(end => after[end] == end and more.get(end) == leader)
     == if leader == size { 4 } else { 0 }
-  prove if leader >= size { loose_in(mates, leaders, leader) == 0 }
 }
 
 proof fn growing(mates: [Int]) {
@@ -245,7 +231,6 @@ pub proof fn bare_crossings(mates: [Int]) {
     fewer = mates[..mates.size - 4]
     bare_crossings(fewer)
     growing(fewer)
-    prove grown(fewer) == mates
   }
 }
 
@@ -258,9 +243,6 @@ proof fn any_diagram(mates: [Int]) {
   if range_list(0, mates.size).first_where(end => mates[end] != end) is some(a) {
     b = mates[a]
     before = mates.with_item_at(a, a).with_item_at(b, b)
-    prove can_join(before, a, b)
-    prove joined(before, a, b) == mates
-    two_more_ends(before, a, b)
     any_diagram(before)
     shortfall_after_joining(before, a, b)
     sphere.about_pieces(before)
@@ -269,15 +251,6 @@ proof fn any_diagram(mates: [Int]) {
   } else {
     bare_crossings(mates)
   }
-}
-
-proof fn two_more_ends(mates: [Int], a: Int, b: Int) {
-  require can_join(mates, a, b)
-  claim joined_ends(joined(mates, a, b)) == joined_ends(mates) + 2
-
-  (ends, after) = (range_list(0, mates.size), joined(mates, a, b))
-  count_differs_at(ends, a, end => mates[end] != end, end => end == a or mates[end] != end)
-  count_differs_at(ends, b, end => end == a or mates[end] != end, end => after[end] != end)
 }
 
 // A piece has an even number of loose ends, so it can't have just one odd region. This adds up the
@@ -324,14 +297,11 @@ proof fn sound_without_strand(mates: [Int], a: Int, b: Int) {
   (after, around) = (joined(mates, a, b), regions(mates))
   any_diagram(mates)
   shortfall_after_joining(mates, a, b)
-  sphere.about_regions(mates)
   sphere.about_regions(after)
-  sphere.about_pieces(mates)
   sphere.regions_are_in_pieces(mates)
   sphere.joining_regions(mates, a, b)
   if around[a] == around[b] {
     prove every leader in 0..mates.size { loose_in(mates, around, leader) % 2 == 0 } by {
-      loose_after_joining(mates, a, b, around, leader)
       loose_after_tying(after, a, b, regions(after), leader)
     }
   } else {
@@ -374,8 +344,6 @@ pub proof fn parts_are_sound(mates: [Int], whole: [Int]) {
     parts_are_sound(grown(mates), whole)
     growing(mates)
   } else if range_list(0, mates.size).first_where(end => mates[end] != whole[end]) is some(a) {
-    prove can_join(mates, a, whole[a])
-    two_more_ends(mates, a, whole[a])
     parts_are_sound(joined(mates, a, whole[a]), whole)
     sound_without_strand(mates, a, whole[a])
   } else {

@@ -25,6 +25,8 @@ pub fn blocked_strands(wiring: Wiring) -> List<Blocked> {
   for second, first in wiring.mates {
     invariant is_sound(drawing.drawn.mates) and pieces.leaders == sphere.pieces(drawing.drawn.mates)
     invariant is_drawn_up_to(drawing.drawn.mates, wiring.mates, second, blocked.is_empty())
+
+    // A blocked strand makes a part of the diagram unsound, and so the whole of it.
     invariant blocked.is_empty() or not is_sound(wiring.mates)
 
     if first >= second { continue }
@@ -59,7 +61,6 @@ proof fn nothing_drawn(drawn: [Int]) {
   euler.bare_crossings(drawn)
   sphere.about_pieces(drawn)
   sphere.same_in_pieces(drawn, groups.fours(drawn.size))
-  groups.same_groups(sphere.pieces(drawn), groups.fours(drawn.size))
 }
 
 proof fn drawing_a_strand(drawn: [Int], a: Int, b: Int, whole: [Int]) {
@@ -79,7 +80,6 @@ proof fn drawing_a_strand(drawn: [Int], a: Int, b: Int, whole: [Int]) {
 
   sphere.joining_pieces(drawn, a, b)
   sphere.joining_regions(drawn, a, b)
-  sphere.about_regions(drawn)
   sphere.about_regions(after)
   sphere.regions_are_in_pieces(drawn)
   euler.shortfall_after_joining(drawn, a, b)
@@ -90,7 +90,6 @@ proof fn drawing_a_strand(drawn: [Int], a: Int, b: Int, whole: [Int]) {
     prove every leader in 0..drawn.size { euler.loose_in(after, now, leader) % 2 == 0 } by {
       euler.loose_after_joining(drawn, a, b, was, was[leader])
       euler.loose_after_joining(drawn, a, b, was, leader)
-      euler.loose_after_joining(drawn, a, b, was, was[a])
       euler.loose_after_tying(after, a, b, now, leader)
       euler.loose_after_tying(after, a, b, now, was[a])
     }

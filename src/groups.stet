@@ -78,10 +78,7 @@ pub proof fn ties_enough(start: [Int], links: [Int], done: Int) {
 
   decreases done
 
-  if done > 0 {
-    ties_enough(start, links, done - 1)
-    tying(linked(start, links, done - 1), done - 1, links[done - 1])
-  }
+  if done > 0 { ties_enough(start, links, done - 1) }
 }
 
 // And it ties no more: values that agree along the links agree throughout each group.
@@ -96,10 +93,6 @@ pub proof fn ties_no_more(start: [Int], links: [Int], done: Int, values: [Int]) 
 pub proof fn same_groups(a: [Int], b: [Int]) {
   require is_grouping(a), is_grouping(b), agree(a, b), agree(b, a)
   claim a == b
-
-  prove every item in 0..a.size { a[item] == b[item] } by {
-    prove a[b[item]] <= b[item] and b[a[item]] <= a[item]
-  }
 }
 
 // `back` undoes `links`, which therefore go round in cycles.
@@ -117,22 +110,12 @@ pub proof fn level_on_cycles(links: [Int], back: [Int], values: [Int]) {
 
   items = range_list(0, links.size)
   same_total(links, back, values, links.size)
-  sum_same(
-    items,
-    item => if links[item] < links.size { values[links[item]] } else { 0 },
-    item => values[links[item]],
-  )
   prove every at in 0..links.size { values[links[at]] == values[at] } by {
     sum_differs_at(
       items,
       at,
       item => values[item],
       item => if item == at { values[links[item]] } else { values[item] },
-    )
-    sum_le(
-      items,
-      item => if item == at { values[links[item]] } else { values[item] },
-      item => values[links[item]],
     )
   }
 }
@@ -184,7 +167,6 @@ pub fn Groups.tie(edit self, a: Size, b: Size) -> Bool {
   claim @leaders == tied(old @leaders, a, b)
 
   (first, second) = (@find_leader(a), @find_leader(b))
-  proof tying(@leaders, a, b)
   @parents[max(first, second)] = min(first, second)
   @leaders = proof_only(tied(@leaders, a, b))
   first != second

@@ -112,7 +112,6 @@ proof fn nothing_to_blame(crossings: [Crossing], so_far: [Int]) {
       same_strand(crossings, whole, end, so_far[end], mates[end])
     }
 
-    euler.drawings_are_sound(mates)
     euler.parts_are_sound(so_far, mates)
   }
 }

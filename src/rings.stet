@@ -152,7 +152,6 @@ proof fn next_is_in_region(rings: Rings, end: Int) {
   is_stray = range_list(0, mates.size)
     .map(each => rings.drawn.ahead[each] == found and regions(mates)[each] != regions(mates)[found])
   sphere.closed_to_steps(mates, is_stray)
-  prove is_stray[steps(mates)[end]] == is_stray[end]
 }
 
 proof fn walks_on(rings: Rings, first: Int, second: Int, is_passed: [Bool], end: Int) {
@@ -168,7 +167,6 @@ proof fn came_back(rings: Rings, first: Int, second: Int, is_passed: [Bool]) {
 
   is_inside = rings.drawn.ahead.map(end => end == first or is_passed.get(end) == true)
   sphere.closed_to_steps(rings.drawn.mates, is_inside)
-  prove is_inside[first] and not is_inside[second]
 }
 
 // The ends that were passed are the loose ends on one side of the new strand.
@@ -182,21 +180,10 @@ proof fn arrived(rings: Rings, first: Int, second: Int, is_passed: [Bool]) {
 
   is_inside = rings.drawn.ahead.map(end => end == second or is_passed.get(end) == true)
   prove steps(after)[second] == steps(mates)[first]
-  prove every end in 0..mates.size {
-    end == first or end == second or steps(after)[end] == steps(mates)[end]
-  }
 
   sphere.closed_to_steps(after, is_inside)
-  prove is_inside[second] and not is_inside[first]
   sphere.joining_regions(mates, first, second)
   prove every end in 0..mates.size {
     is_passed[end] == (after[end] == end and regions(after)[end] == regions(after)[second])
   }
-
-  count_same(
-    range_list(0, mates.size),
-    end => is_passed[end],
-    end => after[end] == end and regions(after).get(end) == regions(after)[second],
-  )
-  prove range_list(0, mates.size).map(end => is_passed[end]) == is_passed
 }

@@ -102,11 +102,6 @@ pub proof fn smoothing_first(mates: [Int], unders: [Under], order: [Int], way: S
   require is_left(mates, unders, order), order.size > 0
   claim can_smooth(mates, order[0]) and is_left(smoothed(mates, order[0], way), unders, order[1..])
   claim if order.size == 1 { closed(mates, order[0], way) >= 1 }
-
-  prove can_smooth(mates, order[0])
-  prove every crossing in 0..unders.size {
-    order[1..].has(crossing) == (order.has(crossing) and crossing != order[0])
-  }
 }
 
 // If one smoothing closes two loops, the other closes only one.
@@ -148,7 +143,6 @@ pub proof fn one_more_loop(mates: [Int], unders: [Under], order: [Int], extra: I
 
   if order.first() is some(at) {
     smoothing_first(mates, unders, order, :first_to_second)
-    smoothing_first(mates, unders, order, :second_to_third)
     one_more_loop(
       smoothed(mates, at, :first_to_second),
       unders,
@@ -192,11 +186,7 @@ proof fn rule_gives_the_sum(
 
   if order.first() is some(at) {
     any_crossing_first(mates, unders, state, state.size, extra, power, at)
-    prove every other in 0..unders.size {
-      order[1..].has(other) == (order.has(other) and other != at)
-    }
 
-    smoothing_first(mates, unders, order, :first_to_second)
     one = state.with_item_at(at, :first_to_second)
     taking_out(
       mates,
@@ -217,7 +207,6 @@ proof fn rule_gives_the_sum(
       power - worth(:first_to_second, unders[at]),
     )
 
-    smoothing_first(mates, unders, order, :second_to_third)
     two = state.with_item_at(at, :second_to_third)
     taking_out(
       mates,
@@ -314,19 +303,9 @@ proof fn any_crossing_first(
       power - worth(:second_to_third, unders[last]),
       at,
     )
-    either_order(state, at, :first_to_second, last, :first_to_second)
-    either_order(state, at, :first_to_second, last, :second_to_third)
-    either_order(state, at, :second_to_third, last, :first_to_second)
-    either_order(state, at, :second_to_third, last, :second_to_third)
   } else if at < last {
     any_crossing_first(mates, unders, state, last, extra, power, at)
   }
-}
-
-proof fn either_order(state: [Smoothing?], a: Int, at_a: Smoothing, b: Int, at_b: Smoothing) {
-  require 0 <= a < b < state.size
-  claim state.with_item_at(a, at_a).with_item_at(b, at_b)
-    == state.with_item_at(b, at_b).with_item_at(a, at_a)
 }
 
 proof fn taking_out(
@@ -389,8 +368,6 @@ proof fn smoothing_loops(mates: [Int], state: [Smoothing?], at: Int, way: Smooth
     == groups.count(loops(smoothed(mates, at, way), state)) + closed(mates, at, way) - 2
 
   end = arc_start(at, way)
-  is_an_arc(state, end, end + 1)
-  is_an_arc(state, end + 2, across(way, end + 2))
   bridging_loops(mates, arcs(state), end, end + 1)
   bridging_loops(half_smoothed(mates, at, way), arcs(state), end + 2, across(way, end + 2))
 }
@@ -402,26 +379,6 @@ spec fn is_pair(leaders: [Int], a: Int, b: Int) -> Bool {
     and 0 <= b < leaders.size
     and leaders[a] == min(a, b)
     and every end in 0..leaders.size { (leaders[end] == min(a, b)) == (end == a or end == b) }
-}
-
-proof fn is_an_arc(state: [Smoothing?], a: Int, b: Int) {
-  require 0 <= a < 4 * state.size, b == across(state[a / 4], a)
-  claim is_pair(arcs(state), a, b)
-
-  arcs_are_groups(state)
-  prove every end in 0..4 * state.size {
-    (arcs(state)[end] == min(a, b)) == (end == a or end == b)
-  } by {
-    cases end / 4 == a / 4
-  }
-}
-
-proof fn arcs_are_groups(state: [Smoothing?]) {
-  claim groups.is_grouping(arcs(state))
-
-  prove every end in 0..4 * state.size { arcs(state)[arcs(state)[end]] == arcs(state)[end] } by {
-    prove arcs(state)[end] / 4 == end / 4
-  }
 }
 
 // Bridging an arc's ends parts it from its loop, unless it was all of that loop.
@@ -451,10 +408,8 @@ proof fn only_arcs(mates: [Int], state: [Smoothing?]) {
   require mates.size == 4 * state.size, every end in 0..mates.size { mates[end] == end }
   claim groups.count(loops(mates, state)) == 2 * state.size
 
-  arcs_are_groups(state)
   groups.ties_enough(arcs(state), mates, mates.size)
   groups.ties_no_more(arcs(state), mates, mates.size, arcs(state))
-  groups.same_groups(loops(mates, state), arcs(state))
   two_arcs_each(state, state.size)
 }
 

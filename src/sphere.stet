@@ -122,9 +122,6 @@ pub proof fn regions_are_in_pieces(mates: [Int]) {
   claim agree(pieces(mates), regions(mates))
 
   about_pieces(mates)
-  prove every end in 0..mates.size { pieces(mates)[steps(mates)[end]] == pieces(mates)[end] } by {
-    prove groups.fours(mates.size)[next_around(mates[end])] == groups.fours(mates.size)[mates[end]]
-  }
 
   same_in_regions(mates, pieces(mates))
 }
@@ -152,10 +149,8 @@ pub proof fn joining_pieces(mates: [Int], a: Int, b: Int) {
   merged = tied(pieces(mates), a, b)
   about_pieces(mates)
   about_pieces(after)
-  groups.tying(pieces(mates), a, b)
   same_in_pieces(after, merged)
   same_in_pieces(mates, pieces(after))
-  groups.same_groups(pieces(after), merged)
 }
 
 // A strand between two regions merges them. One within a region leaves parts that make it up.
@@ -179,8 +174,6 @@ pub proof fn joining_regions(mates: [Int], a: Int, b: Int) {
     if regions(after)[a] != regions(after)[b] {
       closed_to_steps(mates, is_inside)
       prove is_inside[steps(mates)[a]]
-      prove is_inside[regions(mates)[a]]
-      prove is_inside[a]
     }
 
     swapping_steps(mates, after, a, b)
@@ -204,7 +197,6 @@ proof fn swapping_steps(before: [Int], after: [Int], a: Int, b: Int) {
   merged = tied(regions(before), a, b)
   about_regions(before)
   about_regions(after)
-  groups.tying(regions(before), a, b)
   prove steps(after)[a] == steps(before)[b] and steps(after)[b] == steps(before)[a]
   prove every end in 0..after.size {
     end == a or end == b or steps(after)[end] == steps(before)[end]
@@ -212,5 +204,4 @@ proof fn swapping_steps(before: [Int], after: [Int], a: Int, b: Int) {
 
   same_in_regions(after, merged)
   same_in_regions(before, regions(after))
-  groups.same_groups(regions(after), merged)
 }

@@ -225,36 +225,7 @@ proof fn bulk_of_added(
 
   decreases to + far
 
-  if to > -far {
-    bulk_of_added(was, now, sum, shift, loops, to - 1)
-    prove exact(now, to - 1)
-      == exact(was, to - 1) + with_loops(each => exact(sum, each), loops, to - 1 - shift)
-    one_more_bulk(sum, to - shift - 4)
-    one_more_bulk(sum, to - shift - 2)
-    one_more_bulk(sum, to - shift)
-    one_more_bulk(sum, to - shift + 2)
-    one_more_bulk(sum, to - shift + 4)
-  }
-}
-
-proof fn one_more_bulk(sum: Polynomial, to: Int) {
-  require is_within(sum, 115)
-  claim bulk_to(sum, to) == bulk_to(sum, to - 1) + max(exact(sum, to - 1), -exact(sum, to - 1))
-}
-
-proof fn one_more_term(
-  sum: Polynomial,
-  mates: [Int],
-  finished: Wiring,
-  left: [Int],
-  power: Int,
-  to: Int,
-  shift: Int,
-) {
-  require is_within(sum, 115)
-  claim product_to(sum, mates, finished, left, power - shift, to - shift)
-    == product_to(sum, mates, finished, left, power - shift, to - 1 - shift)
-      + exact(sum, to - 1 - shift) * remainder(mates, finished, left, power - (to - 1))
+  if to > -far { bulk_of_added(was, now, sum, shift, loops, to - 1) }
 }
 
 proof fn product_of_added(
@@ -286,11 +257,6 @@ proof fn product_of_added(
     product_of_added(was, now, sum, shift, loops, mates, finished, left, power, to - 1)
     prove exact(now, to - 1)
       == exact(was, to - 1) + with_loops(each => exact(sum, each), loops, to - 1 - shift)
-    one_more_term(sum, mates, finished, left, power, to, shift + 4)
-    one_more_term(sum, mates, finished, left, power, to, shift + 2)
-    one_more_term(sum, mates, finished, left, power, to, shift)
-    one_more_term(sum, mates, finished, left, power, to, shift - 2)
-    one_more_term(sum, mates, finished, left, power, to, shift - 4)
   } else {
     prove every step in -5..6 {
       product_to(sum, mates, finished, left, power + step, to + step) == 0
@@ -323,16 +289,6 @@ proof fn whole_product(
   prove every step in -5..6 {
     product_to(sum, mates, finished, left, power + step, far + step)
       == product_to(sum, mates, finished, left, power + step, far)
-  } by {
-    same_product(
-      sum,
-      mates,
-      finished,
-      left,
-      power + step,
-      min(far, far + step),
-      max(far, far + step),
-    )
   }
 }
 
@@ -360,7 +316,6 @@ proof fn first_crossing(mates: [Int], finished: Wiring, left: [Int], way: Smooth
       power,
     )
 
-  skein.smoothing_first(mates, finished.unders, left, way)
   none_yet = if left.size == 1 { 0 } else { -1 }
   skein.one_more_loop(after, finished.unders, left[1..], none_yet, power)
   skein.one_more_loop(after, finished.unders, left[1..], none_yet, power - 2)
@@ -437,7 +392,8 @@ pub proof fn both_smoothings(sum: Polynomial, mates: [Int], finished: Wiring, le
     <= 6 * bulk(sum)
 
   skein.smoothing_first(mates, finished.unders, left, :first_to_second)
-  skein.smoothing_first(mates, finished.unders, left, :second_to_third)
+
+  // Each loop doubles the bulk, so the two smoothings make at most 4 + 2 times as much.
   skein.three_loops_at_most(mates, left[0])
   prove every power: Int {
     product(sum, mates, finished, left, power)
@@ -534,11 +490,9 @@ pub proof fn at_the_start(ways: Sums, finished: Wiring, order: [Int]) {
 
   one = ways.entry_list()[0].value
   prove every at in 0..finished.unders.size { order.has(at) }
-  prove is_left(finished.mates, finished.unders, order)
   same_bulk(one, -far, 0)
   same_bulk(one, 1, far)
   prove bulk_to(one, 1) == 1
-  prove bulk(one) == 1
   prove every power: Int {
     product(one, finished.mates, finished, order, power)
       == kauffman.coefficient(finished.mates, finished.unders, power)
