@@ -25,5 +25,5 @@
 - Names are compared exactly, once spaces around them are trimmed.
 - The notebook is read at the start, at `o`, and at each save or removal that succeeds or finds the entry changed. What another copy saves shows up then.
 - A file that isn't a notebook is refused and left alone. A missing or empty one is an empty notebook.
-- `q`, `n` and opening an entry ask before discarding unsaved work. After Ctrl-C or a signal, it's printed instead.
+- `q`, `n` and opening an entry ask before discarding unsaved work, which is any that isn't in the notebook as it was last read. After Ctrl-C or a signal, it's printed instead.
 - Undo goes back as far as the last `n` or opened entry. Removing an entry from the notebook can't be undone.

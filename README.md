@@ -21,26 +21,39 @@ Press `s` to save it under a name, `o` to open the notebook, `n` for a new knot 
 - An entry is a possible match if it has the same number of loops, number of colorings and normalized bracket, or those of your knot's mirror image. Different knots can match, so that's never proof.
 
 ## What's proved
-- A diagram counts as finished exactly when it has a crossing, has no blanks, uses every label exactly twice and passes the flatness check. That the check is right is only tested.
+Each proof is about calculations that return an answer.
+
+- A diagram counts as finished exactly when it has a crossing, has no blanks, uses every label exactly twice and can be drawn on a sphere. That last means that it fits Euler's formula, which src/sphere.stet states apart from the program's own check.
+- No entry or crossing is blamed while some way of filling the blanks and adding crossings would finish the diagram. If there's none, which ones get the blame is only tested, and so is that a diagram which is "flat so far" can be finished.
+- A finished diagram has results exactly when it has 24 crossings or fewer.
+- Every coefficient of its bracket is that of the sum over all states (src/kauffman.stet), and working the bracket out can't overflow.
+- The normalized bracket is exactly the bracket times a power of -A^3. That it's the right power is only tested, and so is the number of loops.
+- The count of three-colorings is the number of ways to color the strands by the rules (src/coloring_rules.stet).
 - Renumbering the strands never changes whether a diagram is finished, or its results.
-- Adding a multiple of one polynomial to another, and mirroring one, give exact coefficients.
-- The search of the notebook finds every entry whose results match, and no other. Keeping each entry's results up to date is only tested.
+- The search of the notebook finds every entry whose results match, mirror images included, and no other. The entries that it searches are those of the notebook that was read, and each has the results of its own diagram.
+- The report is never stale: after every command, it's the one for the diagram in the form and the entries as they were last read. Putting the findings into words, drawing them, and when the notebook is read again are only tested.
 - Putting a knot in the notebook, or removing one, changes no other entry. It's refused exactly when it would lose a diagram other than the one that it was told it could. Asking you about that, and writing the file, are only tested.
 
 ## What's only tested
-- The flatness check agrees with Euler's formula on all 140,152 partial and complete wirings of three crossings, and on random braids with and without mistakes.
-- The bracket and the colorings agree with the knot tables, and with trying every state and coloring of random braids. A match survives Reidemeister moves.
-- The traced loops and regions, the marks, the screen and its keys.
+Random diagrams are closed braids, and sketches that can be any flat diagram.
+
+- "Flat so far" agrees with trying every completion of all 140,152 wirings of three crossings, and never leads to a dead end as up to 24 crossings are joined at random.
+- The traced loops and regions, and which entries and crossings are marked.
+- The normalized bracket agrees with the knot tables, and with the formula for a torus knot of 24 crossings. A match survives Reidemeister moves, and the results survive copying a sketch in another order.
+- As a check on the proofs' definitions, the bracket and the colorings agree with the knot tables, and with slow models on sketches of up to 24 crossings. The loops and colorings are those that the polynomial implies.
+- Two windows press random keys, which edit, undo, save, open, remove, start anew and quit, on a disk that's sometimes full. After each key, the file, the form, the questions and the possible matches agree with a model. So no other entry is lost, unsaved work goes only after `y`, and a match is never shown as proof.
 - The notebook survives a power cut, a full disk and two copies of the program saving at once.
 
-Overflow is checked at run time, so a number can't wrap around. src/bracket.stet explains why 24 crossings can't reach it.
+Outside the bracket, overflow is checked at run time, so the count of colorings or a power can't wrap around.
 
 ## Where things are
 | In src/ | |
 |-|-|
 | crossing, wiring | A diagram as it's entered, and with its labels taken off |
-| tracing, flatness, mistakes | Loops and regions, and what can't be drawn |
-| polynomial, bracket, colorings, results, renumbering | The results, and the proof that labels don't affect them |
+| tracing, flatness, rings, groups, mistakes | Loops and regions, and what can't be drawn |
+| polynomial, bracket, colorings, results | The results |
+| sphere, kauffman, coloring_rules | The definitions that the claims compare with. Read these to judge the proofs |
+| euler, skein, sums, elimination, renumbering | Proofs alone: of flatness, the bracket (two), the colorings, and that labels don't matter |
 | notebook, storage, catalog | The notebook, its file, and the search for matches |
 | form, app, report | The state of the interface, and its wording |
 | view, form_view, dialogs, main | The screen and the keys |
