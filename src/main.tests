@@ -1,6 +1,7 @@
 // These tests run the real main on a fake terminal. Time is simulated, so waiting takes no time.
 import sockets { FakeSignals }
 import system { FakeDisk, FakeEnv, FakeLog, FakeStdin, FakeStdout }
+import tasks
 import unix { FakeTerminal }
 
 with Env = FakeEnv.new(),
@@ -23,6 +24,22 @@ test "Ctrl-C isn't a success, and prints what wasn't saved" {
   run_as_written()
   Stdin.after(1s, "1 4 2\x03")
   expect main() == 130 and Stdout.out.contains("1 4 2 _, under 1st+3rd\n")
+}
+
+test "Ctrl-C prints a saved diagram only if the notebook has since lost it" {
+  run_as_written()
+  is_lost = each(false, true)
+  Stdin.after(1s, "1 1 2 2 sa\r")
+  Stdin.after(3s, "\x03")
+  _ = tasks.all(
+    () => main(),
+    () => {
+      _ = tasks.sleep(2s)
+      if is_lost { io.remove("notebook.json") }
+    },
+  )
+
+  expect Stdout.out.contains("1 1 2 2, under 1st+3rd\n") == is_lost
 }
 
 test "the terminal is put back after SIGTERM" {

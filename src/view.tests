@@ -236,6 +236,15 @@ test "unsaved work is only discarded after y" {
   expect if leave == "q" { window.session.has_quit() } else { not window.app.has_unsaved_work() }
 }
 
+test "a saved diagram isn't dropped without a question once its notebook is cut short" {
+  var window = after("{trefoil}sa\r")
+  Fs.files[path].truncate(20)
+  window.press("s\r")
+  expect window.screen.contains("Not saved, since the notebook is damaged")
+  window.press("q")
+  expect window.screen.contains("Discard it?") and not window.session.has_quit()
+}
+
 test "an entry is removed after y, and is then no longer a match or saved" {
   var window = after("{kink}sa\roxn")
   expect in_notebook("a") is not none and window.reports("Possible matches: 1")
