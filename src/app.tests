@@ -17,8 +17,8 @@ type Question =
   | remove(Page)
   | discard(then_open: Page?, then_quit: Bool)
 
-// The notebook's file, and whether the disk has room to change it.
-data Shelf { book: Book = Map(), is_full: Bool = false }
+// The notebook's file, whether the disk has room to change it, and whether it can be read just now.
+data Shelf { book: Book = Map(), is_full: Bool = false, is_damaged: Bool = false }
 
 data Model {
   // The notebook, as this window last read it.
@@ -46,8 +46,8 @@ fn Model.press(edit self, edit shelf: Shelf, key: Str) {
     (:name(_), "\x15") => @question = :name("")
     (:name(name), "a" | "y") => @question = :name(name + key)
     (:replace(page), "y") => @save(edit shelf, page.name, page.crossings)
-    (:choose(row), _) if not is_answer => @choose(row, key)
-    (:remove(page), "y") => {
+    (:choose(row), _) if not is_answer => @choose(shelf, row, key)
+    (:remove(page), "y") if not shelf.is_damaged => {
       is_changed = shelf.book.get(page.name) is some(found) and found != page.crossings
       if not is_changed and shelf.is_full and shelf.book.has(page.name) { return }
       if not is_changed { _ = shelf.book.swap_remove(page.name) }
@@ -64,7 +64,7 @@ fn Model.press_in_form(edit self, shelf: Shelf, key: Str) {
   match key {
     "z" if @form.typed is not none => return @form.discard_typed()
     "z" => return if @earlier.pop() is some(form) { @form = form }
-    "n" | "q" => return @ask_to_leave(none, key == "q")
+    "n" | "q" => return @ask_to_leave(shelf, none, key == "q")
     "s" | "o" => @form.enter_typed()
     " " | "\r" => @form.next()
     "u" => @form.switch_under()
@@ -79,11 +79,12 @@ fn Model.press_in_form(edit self, shelf: Shelf, key: Str) {
 
   if @form.crossings != before.crossings { @earlier.push(before) }
   if key == "s" and not @form.crossings.is_empty() { @question = :name(@origin?.name else "") }
-  if key == "o" { (@seen, @question) = (shelf.book, :choose(0)) }
+  if key == "o" and not shelf.is_damaged { (@seen, @question) = (shelf.book, :choose(0)) }
 }
 
 fn Model.save(edit self, edit shelf: Shelf, name: Str, agreed: List<Crossing>?) {
   @question = none
+  if shelf.is_damaged { return }
   found = shelf.book.get(name)
   if found is some(theirs) and theirs != agreed and theirs != @form.crossings {
     @question = :replace(Page { name, crossings: theirs })
@@ -97,16 +98,19 @@ fn Model.save(edit self, edit shelf: Shelf, name: Str, agreed: List<Crossing>?) 
   @seen = shelf.book
 }
 
-fn Model.choose(edit self, row: Int, key: Str) {
+fn Model.choose(edit self, shelf: Shelf, row: Int, key: Str) {
   name = @seen.keys().sorted().get(row) else return
   page = Page { name, crossings: @seen[name] }
   if key == down { @question = :choose(min(row + 1, @seen.size - 1)) }
   if key == "x" { @question = :remove(page) }
-  if key == "\r" { @ask_to_leave(page, false) }
+  if key == "\r" { @ask_to_leave(shelf, page, false) }
 }
 
-fn Model.ask_to_leave(edit self, page: Page?, quits: Bool) {
-  if @is_unsaved() { @question = :discard(page, quits) } else { @leave(page, quits) }
+fn Model.ask_to_leave(edit self, shelf: Shelf, page: Page?, quits: Bool) {
+  seems_saved = not @is_unsaved() and not @form.crossings.is_empty()
+  if seems_saved and not shelf.is_damaged { @seen = shelf.book }
+  is_at_risk = @is_unsaved() or (seems_saved and shelf.is_damaged)
+  if is_at_risk { @question = :discard(page, quits) } else { @leave(page, quits) }
 }
 
 fn Model.leave(edit self, page: Page?, quits: Bool) {
@@ -185,6 +189,28 @@ fn next_keys(model: Model, edit rng: random.Rng) -> List<Text> {
   [keys[rng.below(keys.size)]]
 }
 
+// Whatever the model says, a diagram goes without a question only if the file has it at that
+// moment.
+fn press_without_loss(edit window: Window, keys: Str) {
+  diagram = window.app.form.crossings
+  is_leaving = match window.app.dialog {
+    none => keys is "n" | "q"
+    some(:browsing(_)) => keys == "\r"
+    else => false
+  }
+
+  window.press(keys)
+  if is_leaving and window.app.dialog is none and not diagram.is_empty() {
+    expect storage.load(path).knots.any((_, crossings) => crossings == diagram)
+  }
+}
+
+// Another program puts back a backup from before anything was saved.
+fn lose_entries(edit shelf: Shelf) {
+  shelf.book = Map()
+  Fs.files[path] = concat([`{"knots":{}}`, "\n"])
+}
+
 fn opened(shelf: Shelf) -> (Window, Model) { (Window((90, 24)), Model { seen: shelf.book }) }
 
 test "whatever keys are pressed in two windows, both follow the rules" (seed: u64) {
@@ -197,9 +223,19 @@ test "whatever keys are pressed in two windows, both follow the rules" (seed: u6
     shelf.is_full = rng.below(10) == 0
     Fs.free_bytes = if shelf.is_full { 0 } else { room }
 
+    if rng.below(60) == 0 { lose_entries(edit shelf) }
+    whole = Fs.files.get(path) else []
+    shelf.is_damaged = not whole.is_empty() and rng.below(15) == 0
+    if shelf.is_damaged { Fs.files[path].truncate(1 + rng.below(whole.size - 2)) }
+
     edit pair = windows[turn]
     keys = next_keys(pair.1, edit rng)
-    pair.0.press(keys.join(""))
+    press_without_loss(edit pair.0, keys.join(""))
+    if shelf.is_damaged {
+      expect Fs.files[path].size < whole.size and whole.starts_with(Fs.files[path])
+      Fs.files[path] = whole
+    }
+
     for key in keys { pair.1.press(edit shelf, key) }
     check(pair.0, pair.1, shelf)
     if pair.1.has_quit { pair = opened(shelf) }
