@@ -12,6 +12,7 @@
 4. The count of colorings and every coefficient are exact.
 5. An entry is listed when its results match mine, and only ever as a possible match.
 6. Saving never loses another entry in my notebook, and replaces one only if I opened it or agreed to.
+7. My diagram is discarded without a question only if the notebook's file has it at that moment.
 
 ## Other rules
 - A label is any whole number from 0 to 2^63 - 1, and labels needn't be consecutive.
@@ -23,7 +24,7 @@
 - Each separate piece of a diagram has its regions listed as if it were alone on the sphere.
 - Unfinished and impossible diagrams can be saved, but never match. A saved knot is listed among its own matches.
 - Names are compared exactly, once spaces around them are trimmed.
-- The notebook is read at the start, at `o`, and at each save or removal that succeeds or finds the entry changed. What another copy saves shows up then.
+- The notebook is read at the start, at `o`, before leaving a diagram that seems saved, and at each save or removal that succeeds or finds the entry changed. What another copy saves shows up then.
 - A file that isn't a notebook is refused and left alone. A missing or empty one is an empty notebook.
-- `q`, `n` and opening an entry ask before discarding unsaved work, which is any that isn't in the notebook as it was last read. After Ctrl-C or a signal, it's printed instead.
+- `q`, `n` and opening an entry ask before discarding unsaved work, which includes a saved diagram whose entry has since been changed or removed, or whose notebook can't be read. After Ctrl-C or a signal, it's printed instead.
 - Undo goes back as far as the last `n` or opened entry. Removing an entry from the notebook can't be undone.

@@ -86,6 +86,7 @@ pub fn App.type_digit(edit self, digit: Int) {
   }
 }
 
+// This goes by the notebook as it was last read. Before discarding work, ask `would_lose_work`.
 pub fn App.has_unsaved_work(self) -> Bool {
   if @form.typed is not none { return true }
   if @form.crossings.is_empty() { return false }
@@ -93,6 +94,13 @@ pub fn App.has_unsaved_work(self) -> Bool {
   // The entry may have been removed or replaced since.
   saved = @saved else return true
   not @entries.value.any(entry => entry.name == saved.name and entry.crossings == @form.crossings)
+}
+
+// Reads the notebook again before trusting that it has the diagram. One that can't be read may not.
+pub fn App.would_lose_work(edit self) -> Bool {
+  if @has_unsaved_work() { return true }
+  if @form.crossings.is_empty() { return false }
+  not @read_notebook() or @has_unsaved_work()
 }
 
 pub fn App.ask_for_name(edit self) {
@@ -167,7 +175,7 @@ pub fn App.remove(edit self, entry: Saved) {
 }
 
 pub fn App.ask_to_leave(edit self, departure: Departure) {
-  if @has_unsaved_work() { @dialog = :discarding(departure) } else { @leave(departure) }
+  if @would_lose_work() { @dialog = :discarding(departure) } else { @leave(departure) }
 }
 
 pub fn App.leave(edit self, departure: Departure) {

@@ -37,7 +37,7 @@ fn run_on_screen(edit app: App) -> ui.Ending {
 // Nobody was asked whether to discard it, so it's left where it can be copied from.
 fn print_unsaved_work(edit app: App) {
   app.change_form(form => form.enter_typed())
-  if not app.has_unsaved_work() { return }
+  if not app.would_lose_work() { return }
   Console.print("These crossings weren't saved:")
   for crossing in app.form.crossings {
     labels = crossing.strands.map(strand => if strand is some(label) { "{label}" } else { "_" })
