@@ -93,6 +93,12 @@ test "a crossing that was read clockwise is pointed out, and r mends it" {
   expect window.reports("Finished") and not window.screen.contains("!")
 }
 
+test "no crossing is called the only cause while the rest use a label three times" {
+  window = after("1 2 3 2 4 4 4 3 ")
+  expect window.reports("Strand 4 is used 3 times") and window.reports("Strand 2, from crossing 1")
+  expect not window.reports("The rest fit")
+}
+
 const trefoil = "1 4 2 5 3 6 4 1 5 2 6 3 "
 
 test "a finished diagram has results, which follow each change" {
