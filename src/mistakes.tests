@@ -1,4 +1,5 @@
-import ./samples { Twist, closed_braid, diagram }
+import random
+import ./samples { SketchSize, Twist, closed_braid, diagram, recopied, sketch }
 
 test "each use of a label that's used three times is blamed" {
   found = find(diagram("1 4 2 5, 3 6 4 1, 5 2 6 1"))
@@ -22,5 +23,35 @@ test "nothing is blamed at any point while a flat drawing is entered" (twists: L
       found = find(entered)
       expect found.is_empty() and found.likely_crossings().is_empty()
     }
+  }
+}
+
+// Makes up to three slips: a crossing read clockwise, a swap, a wrong label or a blank.
+fn miscopied(take crossings: List<Crossing>, seed: u64) -> List<Crossing> {
+  var rng = random.new(seed)
+  for _ in 0..1 + rng.below(3) {
+    other_label = crossings[rng.below(crossings.size)].strands[rng.below(4)]
+    edit crossing = crossings[rng.below(crossings.size)]
+    match rng.below(4) {
+      0 => crossing.reverse()
+      1 => crossing.strands.swap(rng.below(4), rng.below(4))
+      2 => crossing.strands[rng.below(4)] = other_label
+      else => crossing.strands[rng.below(4)] = none
+    }
+  }
+
+  crossings
+}
+
+test "a hint is given exactly when following it leaves no mistake" (size: SketchSize, seed: u64) {
+  crossings = miscopied(recopied(sketch(size, seed), seed), seed)
+  found = find(crossings)
+  has_blocked = not found.blocked.is_empty()
+  for index in 0..size {
+    var removed = copy crossings, reversed = copy crossings
+    _ = removed.remove(index)
+    reversed[index].reverse()
+    expect found.suspects.has(index) == (has_blocked and find(removed).is_empty())
+    expect found.reversed.has(index) == (has_blocked and find(reversed).is_empty())
   }
 }
