@@ -38,7 +38,7 @@ Each proof is about calculations that return an answer.
 Random diagrams are closed braids, and sketches that can be any flat diagram.
 
 - "Flat so far" agrees with trying every completion of all 140,152 wirings of three crossings, and never leads to a dead end as up to 24 crossings are joined at random.
-- The traced loops and regions, and which entries and crossings are marked.
+- The traced loops and regions, and which entries and crossings are marked. Each `?` hint is tried by following it, on sketches with up to three slips.
 - The normalized bracket agrees with the knot tables, and with the formula for a torus knot of 24 crossings. A match survives Reidemeister moves, and the results survive copying a sketch in another order.
 - As a check on the proofs' definitions, the bracket and the colorings agree with the knot tables, and with slow models on sketches of up to 24 crossings. The loops and colorings are those that the polynomial implies.
 - Two windows press random keys, which edit, undo, save, open, remove, start anew and quit, on a disk that's sometimes full, with a file that's sometimes cut short or loses its entries. After each key, the file, the form, the questions and the possible matches agree with a model. So no other entry is lost, unsaved work goes only after `y`, and a match is never shown as proof.

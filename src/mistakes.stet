@@ -10,7 +10,7 @@ pub data Overused { label: Label, ends: List<End> }
 pub data Mistakes {
   overused: List<Overused>,
   blocked: List<Blocked>,
-  // The crossings that could each be the only cause of `blocked`.
+  // If a strand is blocked, the crossings without which there would be no mistake at all.
   suspects: List<Size>,
   // Those of the suspects that fit when they're read the other way round.
   reversed: List<Size>,
@@ -29,7 +29,9 @@ pub fn find(crossings: [Crossing]) -> Mistakes {
 
   joined = Wiring.of(crossings)
   proof nothing_to_blame(crossings, joined.mates)
-  suspects = flatness.suspects(joined)
+
+  // The wiring leaves out labels that are used too often, so it only narrows the search.
+  suspects = flatness.suspects(joined).filter(index => fits_without(crossings, index))
   Mistakes {
     overused: overused_labels(crossings),
     blocked: flatness.blocked_strands(joined),
@@ -78,10 +80,18 @@ fn overused_labels(crossings: [Crossing]) -> List<Overused> {
     .filter_map((label, ends) => if ends.size > 2 { Overused { label, ends } } else { none })
 }
 
+fn fits(crossings: [Crossing]) -> Bool {
+  overused_labels(crossings).is_empty() and flatness.is_flat(Wiring.of(crossings))
+}
+
+fn fits_without(crossings: [Crossing], index: Size) -> Bool {
+  fits(crossings[..index] + crossings[index + 1..])
+}
+
 fn fits_reversed(crossings: [Crossing], index: Size) -> Bool {
   var changed = copy crossings
   changed[index].reverse()
-  flatness.is_flat(Wiring.of(changed))
+  fits(changed)
 }
 
 pub fn Mistakes.is_empty(self) -> Bool { @overused.is_empty() and @blocked.is_empty() }
