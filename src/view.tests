@@ -270,3 +270,17 @@ test "the form widens to show long labels" {
   expect after("1000001 1000002 1000002 1000001 ").screen
     .contains("1000001  1000002  1000002  1000001 1st+3rd")
 }
+
+test "renumbering with long labels doesn't hide the results" {
+  (a, b) = (202701070000001, 202701070000002)
+  expect after("{a} {a} {b} {b} ").screen.contains("Bracket: -A^3")
+}
+
+test "in a short window, the entries are shown and Page Down skips nothing" {
+  var window = Window((80, 10))
+  window.press(trefoil)
+  first_page = window.screen
+  window.press("\x1b[6~")
+  expect (first_page + window.screen).contains("Possible matches: 0")
+  expect first_page.contains("5    2    6    3 1st+3rd")
+}
