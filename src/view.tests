@@ -284,3 +284,34 @@ test "in a short window, the entries are shown and Page Down skips nothing" {
   expect (first_page + window.screen).contains("Possible matches: 0")
   expect first_page.contains("5    2    6    3 1st+3rd")
 }
+
+type Columns = Int where 40 <= it <= 140
+type Rows = Int where 10 <= it <= 40
+type Digits = Int where 1 <= it <= 19
+
+fn words_on(screen: Str) -> List<Text> {
+  screen.replace("│", " ").replace("┃", " ").words().map(word => "{word}")
+}
+
+test "any window shows the cursor's row, and pages through every word of the report" (
+  columns: Columns,
+  rows: Rows,
+  digits: Digits,
+) {
+  base = Int(10).pow(digits - 1)
+  labels = trefoil.words().filter_map(word => word.to_int()).map(label => "{base + label} ")
+  var window = Window((columns, rows))
+  window.press(labels.join("") + home)
+  expect window.screen.lines().any(line => words_on(line).first_items(2) == ["1", "{base + 1}"])
+
+  var seen = Set<Text>(), previous = ""
+  while window.screen != previous {
+    seen.extend(words_on(window.screen))
+    previous = window.screen
+    window.press("\x1b[6~")
+  }
+
+  for line in window.app.findings.report {
+    for word in line.text.words() { expect seen.has(word) }
+  }
+}
