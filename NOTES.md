@@ -28,4 +28,5 @@
 - The notebook is read at the start, at `o`, before leaving a diagram that seems saved, and at each save or removal that succeeds or finds the entry changed. What another copy saves shows up then.
 - A file that isn't a notebook is refused and left alone. A missing or empty one is an empty notebook.
 - `q`, `n` and opening an entry ask before discarding unsaved work, which includes a saved diagram whose entry has since been changed or removed, or whose notebook can't be read. After Ctrl-C or a signal, it's printed instead.
+- Where the report doesn't fit beside the table, it goes below. The picture of a crossing is left out of a short window.
 - Undo goes back as far as the last `n` or opened entry. Removing an entry from the notebook can't be undone.

@@ -42,6 +42,7 @@ Random diagrams are closed braids, and sketches that can be any flat diagram.
 - The normalized bracket agrees with the knot tables, and with the formula for a torus knot of 24 crossings. A match survives Reidemeister moves, and the results survive copying a sketch in another order.
 - As a check on the proofs' definitions, the bracket and the colorings agree with the knot tables, and with slow models on sketches of up to 24 crossings. The loops and colorings are those that the polynomial implies.
 - Two windows press random keys, which edit, undo, save, open, remove, start anew and quit, on a disk that's sometimes full, with a file that's sometimes cut short or loses its entries. After each key, the file, the form, the questions and the possible matches agree with a model. So no other entry is lost, unsaved work goes only after `y`, and a match is never shown as proof.
+- The whole report can be read in any window of at least 40 columns and 10 rows, however long the labels are.
 - The notebook survives a power cut, a full disk and two copies of the program saving at once.
 
 Outside the bracket, overflow is checked at run time, so the count of colorings or a power can't wrap around.

@@ -7,6 +7,10 @@ import ./mistakes { Mistakes }
 import ./wiring { end_at }
 
 const under_width = 7
+const picture_height = 5
+
+// The heading and two crossings. The picture is left out where it would crowd these.
+const min_table_height = 3
 
 // Returns the table's columns, with room for the longest label and a mark beside it.
 fn columns(form: Form) -> List<ui.TableColumn> {
@@ -37,7 +41,20 @@ pub fn width(form: Form) -> Size {
 
 // Returns the row that's selected, which a click or the wheel may have changed.
 pub fn show(form: Form, found: Mistakes) -> Size {
-  selected = ui.table_list(
+  var selected = form.row
+  ui.with_size((_, rows) => {
+    selected = show_table(form, found)
+    if rows > min_table_height + picture_height {
+      ui.separator()
+      ui.canvas(height: :fixed(picture_height), (edit frame) => draw_crossing(edit frame, form))
+    }
+  })
+
+  selected
+}
+
+fn show_table(form: Form, found: Mistakes) -> Size {
+  ui.table_list(
     "crossings",
     columns(form),
     form.crossings.size + 1,
@@ -53,10 +70,6 @@ pub fn show(form: Form, found: Mistakes) -> Size {
       }
     },
   )
-
-  ui.separator()
-  ui.canvas(height: :fixed(5), (edit frame) => draw_crossing(edit frame, form))
-  selected
 }
 
 // Marks are in the text as well as its color, for terminals that have no colors.

@@ -9,6 +9,9 @@ import ./report { Line, Tone }
 const scroll_rows = 8
 const key_summary = "0-9 label  Space next  u under  z undo  s save  o open  n new  ? help  q quit"
 
+// The longest label in parentheses, with the panel's border, padding and scrollbar.
+const min_report_width = 28
+
 table style_of(tone: Tone) -> Style {
   :heading => Style { color: :cyan, bold: true }
   :plain   => Style {}
@@ -21,14 +24,13 @@ table style_of(tone: Tone) -> Style {
 // This runs again after every key, so the state may only change inside a handler.
 pub fn show(edit app: App) {
   ui.intercept_keys(event => event is :key(key, mods) and press(edit app, key, mods))
-  ui.row(height: :fill, () => {
+  ui.with_size((columns, _) => {
     form_width = form_view.width(app.form) + 2  // for the border
-    ui.panel("Crossings, counterclockwise", width: :fixed(form_width), () => {
-      row = form_view.show(app.form, app.findings.mistakes)
-      if row != app.form.row { app.change_form(form => form.move_to(row, form.column)) }
-    })
-
-    ui.panel(title(app), width: :fill, padding: (1, 0), () => show_report(app.findings.report))
+    if columns - form_width >= min_report_width {
+      ui.row(height: :fill, () => show_panels(edit app, :fixed(form_width)))
+    } else {
+      ui.column(height: :fill, () => show_panels(edit app, :fill))
+    }
   })
 
   if app.notice.is_empty() {
@@ -39,6 +41,21 @@ pub fn show(edit app: App) {
 
   dialogs.show(edit app)
   if app.has_quit { ui.quit() }
+}
+
+fn show_panels(edit app: App, form_width: ui.Length) {
+  ui.panel("Crossings, counterclockwise", width: form_width, () => {
+    row = form_view.show(app.form, app.findings.mistakes)
+    if row != app.form.row { app.change_form(form => form.move_to(row, form.column)) }
+  })
+
+  ui.panel(title(app), width: :fill, padding: (1, 0), () => ui.with_size((_, rows) => {
+    if app.dialog is none {
+      ui.intercept_keys(event => turn_page(event, min(rows, scroll_rows)))
+    }
+
+    show_report(app.findings.report)
+  }))
 }
 
 fn title(app: App) -> Text {
@@ -54,7 +71,18 @@ fn show_report(lines: [Line]) {
   })
 }
 
-// Returns whether the key means anything.
+// Returns whether the event scrolls the report.
+fn turn_page(event: tui.Event, rows: Size) -> Bool {
+  match event {
+    :key(:page_up, :plain) => ui.scroll_by("report", -rows)
+    :key(:page_down, :plain) => ui.scroll_by("report", rows)
+    else => return false
+  }
+
+  true
+}
+
+// Returns whether the key means anything to the form.
 fn press(edit app: App, key: Key, mods: tui.Mods) -> Bool {
   app.notice.clear()
   if app.dialog is not none { return false }
@@ -81,8 +109,6 @@ fn press(edit app: App, key: Key, mods: tui.Mods) -> Bool {
     :escape => app.change_form(form => form.discard_typed())
     :char('?') => app.dialog = :help
     :char('s') => app.ask_for_name()
-    :page_up => ui.scroll_by("report", -scroll_rows)
-    :page_down => ui.scroll_by("report", scroll_rows)
     :char('o') => app.browse()
     :char('n') => app.ask_to_leave(:start_new)
     :char('q') => app.ask_to_leave(:quit)
