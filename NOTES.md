@@ -4,6 +4,9 @@
 - **How small is "small"?** We take it to be 24 crossings or fewer. A larger diagram is still traced, checked and saved, but has no results.
 - **Which results have to match?** A twist in a strand changes the bracket without changing the knot. So the notebook compares the bracket with its twists taken out, and the form shows both.
 - **Is a link a knot?** The spec speaks of loops, so a diagram may have several, even in separate pieces.
+- **Should unsaved work outlive the terminal?** Closing the window loses it, since it's printed to a terminal that's gone. It could be saved as a draft in the notebook.
+- **Should the form take a pasted or punctuated code?** The spec says single keys, so a paste is ignored, and so is a comma: `1,4,2,5` is the one label 1425. Both could enter labels.
+- **Should a save put back entries that vanished?** If another program empties or removes the file, the next save starts a new notebook, though the window still knew the old entries. It could offer to restore them.
 
 ## Rules that must always hold
 1. A diagram is called finished only if it uses every strand label exactly twice and can be drawn on a sphere.

@@ -30,7 +30,7 @@ Each proof is about calculations that return an answer.
 - The normalized bracket is exactly the bracket times a power of -A^3. That it's the right power is only tested, and so is the number of loops.
 - The count of three-colorings is the number of ways to color the strands by the rules (src/coloring_rules.stet).
 - Renumbering the strands never changes whether a diagram is finished, or its results.
-- The search of the notebook finds every entry whose results match, mirror images included, and no other. The entries that it searches are those of the notebook that was read, and each has the results of its own diagram.
+- The search of the notebook finds every entry whose results match, mirror images included, and no other. Each entry has the results of its own diagram. That the search is given your results and the notebook that was read is only tested.
 - The report is never stale: after every command, it's the one for the diagram in the form and the entries as they were last read. Putting the findings into words, drawing them, and when the notebook is read again are only tested.
 - Putting a knot in the notebook, or removing one, changes no other entry. It's refused exactly when it would lose a diagram other than the one that it was told it could. Asking you about that, and writing the file, are only tested.
 
