@@ -141,14 +141,14 @@ fn check(window: Window, model: Model, shelf: Shelf) {
 
   expect window.app.form == model.form
   expect window.screen.contains("(not saved)") == model.is_unsaved()
-  expect window.screen.contains(match model.question {
-    some(:name(_)) => "Save in the notebook as"
-    some(:replace(page)) => "diagram named {page.name}."
-    some(:choose(_)) => "Enter open"
-    some(:remove(page)) => "Remove {page.name} from"
-    some(:discard(_, _)) => "Discard it?"
-    none => "Crossings"
-  })
+  expect match model.question {
+    some(:name(_)) => window.screen.contains("Save in the notebook as")
+    some(:replace(page)) => window.asks("diagram named {page.name}.")
+    some(:choose(_)) => window.screen.contains("Enter open")
+    some(:remove(page)) => window.asks("Remove {page.name} from")
+    some(:discard(_, _)) => window.asks("Discard it?")
+    none => window.screen.contains("Crossings")
+  }
 
   expect (window.app.dialog is none) == (model.question is none)
   if model.question is not none { return }

@@ -187,6 +187,11 @@ test "another entry's name is only taken after y" {
   expect in_notebook("a") == entered(trefoil)
 }
 
+test "the question names the entry, even where it wraps" {
+  _ = after("{kink}saaa\r")
+  expect after("{trefoil}saaa\r").asks("has a different diagram named aaa. Replace it?")
+}
+
 test "an entry that another window has changed isn't replaced without a question" {
   var first = after("{kink}sa\r")
   _ = after("{trefoil}sa\ry")

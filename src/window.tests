@@ -30,3 +30,20 @@ pub fn Window.reports(self, text: Str) -> Bool {
   rows = @screen.lines().filter_map(line => line.cut_text("││").1)
   rows.join(" ").replace("│", " ").replace("┃", " ").words().list().join(" ").contains(text)
 }
+
+// Returns whether the yes-or-no question has this text, wherever its lines wrap.
+pub fn Window.asks(self, text: Str) -> Bool {
+  (above, some(below)) = @screen.cut_text("╭ Are you sure?") else return false
+  border = (above.cut_last('\n').1 else above).char_count()
+  var question = ""
+  for line in below.lines()[1..] {
+    cells = line.char_list()
+    if cells[border] != '│' { break }
+    for cell in cells[border + 1..] {
+      if cell == '│' { break }
+      question.push_char(cell)
+    }
+  }
+
+  question.words().list().join(" ").contains(text)
+}
