@@ -1,12 +1,14 @@
 # Notes
 
 ## Open questions about the spec
-- **How small is "small"?** We take it to be 24 crossings or fewer. A larger diagram is still traced, checked and saved, but has no results.
-- **Which results have to match?** A twist in a strand changes the bracket without changing the knot. So the notebook compares the bracket with its twists taken out, and the form shows both.
-- **Is a link a knot?** The spec speaks of loops, so a diagram may have several, even in separate pieces.
-- **Should unsaved work outlive the terminal?** Closing the window loses it, since it's printed to a terminal that's gone. It could be saved as a draft in the notebook.
-- **Should the form take a pasted or punctuated code?** The spec says single keys, so a paste is ignored, and so is a comma: `1,4,2,5` is the one label 1425. Both could enter labels.
-- **Should a save put back entries that vanished?** If another program empties or removes the file, the next save starts a new notebook, though the window still knew the old entries. It could offer to restore them.
+None is open. The owner has settled these:
+- "Small" means 24 crossings or fewer. A larger diagram is still traced, checked and saved, but has no results.
+- Matches compare the normalized bracket.
+- Links are allowed, so a diagram may have several loops, even in separate pieces.
+- Closing the terminal may lose unsaved work. No drafts go in the notebook.
+- If another program empties or removes the notebook, the next save starts a new one, with no offer to restore.
+- The program asks before discarding a saved diagram whose entry has since been changed or removed.
+- Pasting a whole code is wanted, but isn't built yet. The form ignores a paste.
 
 ## Rules that must always hold
 1. A diagram is called finished only if it uses every strand label exactly twice and can be drawn on a sphere.
@@ -16,10 +18,13 @@
 5. An entry is listed when its results match mine, and only ever as a possible match.
 6. Saving never loses another entry in my notebook, and replaces one only if I opened it or agreed to.
 7. My diagram is discarded without a question only if the notebook's file has it at that moment.
+8. Typing `,` or `, ` after each label gives the same diagram as typing a Space after each.
 
 ## Other rules
 - A label is any whole number from 0 to 2^63 - 1, and labels needn't be consecutive.
 - A label counts once the cursor leaves it, or another key acts on it. Esc drops one that's half typed.
+- A comma after a half-typed label does what Space does, and any other comma in the form does nothing. In a name, commas and spaces are ordinary characters.
+- A Space straight after any comma in the form does nothing. It acts as usual if another key or a paste came between them, or the mouse moved the cursor.
 - A form with no crossings isn't a finished diagram. A loop with no crossings is entered with a kink, as `1 1 2 2`.
 - A partial diagram is flat if some way of filling its blanks and adding crossings would finish it.
 - Where strands can't all be drawn, the one whose second end is lower in the form gets the `!`, and regions are traced without it.

@@ -20,6 +20,10 @@ Press `s` to save it under a name, `o` to open the notebook, `n` for a new knot 
 - The bracket of a plain circle is 1. The normalized bracket is the bracket times (-A^3)^-w, where w adds up the signs of the crossings at which a loop meets itself. It's the same for every drawing. For a knot, it's the Jones polynomial with A^-4 for t.
 - An entry is a possible match if it has the same number of loops, number of colorings and normalized bracket, or those of your knot's mirror image. Different knots can match, so that's never proof.
 
+## Keeping your work
+- **Save before you close the terminal.** Closing it may lose unsaved work, since no drafts are kept.
+- If another program empties or removes the notebook, the next save starts a new one. It doesn't offer to restore the old entries.
+
 ## What's proved
 Each proof is about calculations that return an answer.
 
