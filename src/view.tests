@@ -2,12 +2,14 @@ import system { FakeDisk }
 import ./crossing { Crossing }
 import ./mistakes
 import ./storage
-import ./window { Window, backspace, delete, down, end, escape, home, left, path, up }
+import ./window {
+  Window, backspace, delete, down, end, escape, home, left, page_down, path, right, up, words_on,
+}
 
 with Fs, Disk, FileInfo, FileControl = FakeDisk.new()
 
-fn after(keys: Str) -> Window {
-  var window = Window((80, 24))
+fn after(keys: Str, size: (Int, Int) = (80, 24)) -> Window {
+  var window = Window(size)
   window.press(keys)
   window
 }
@@ -63,7 +65,7 @@ test "Page Down reaches the end of a long report" {
   var window = after(kinks.join(""))
   expect window.reports("Results are only computed for up to 24 crossings.")
   expect not window.screen.contains("30 separate pieces")
-  window.press("\x1b[6~".repeat(10))
+  window.press(page_down.repeat(10))
   expect window.screen.contains("30 separate pieces")
 }
 
@@ -285,7 +287,7 @@ test "in a short window, the entries are shown and Page Down skips nothing" {
   var window = Window((80, 10))
   window.press(trefoil)
   first_page = window.screen
-  window.press("\x1b[6~")
+  window.press(page_down)
   expect (first_page + window.screen).contains("Possible matches: 0")
   expect first_page.contains("5    2    6    3 1st+3rd")
 }
@@ -293,10 +295,6 @@ test "in a short window, the entries are shown and Page Down skips nothing" {
 type Columns = Int where 40 <= it <= 140
 type Rows = Int where 10 <= it <= 40
 type Digits = Int where 1 <= it <= 19
-
-fn words_on(screen: Str) -> List<Text> {
-  screen.replace("│", " ").replace("┃", " ").words().map(word => "{word}")
-}
 
 test "any window shows the cursor's row, and pages through every word of the report" (
   columns: Columns,
@@ -313,10 +311,34 @@ test "any window shows the cursor's row, and pages through every word of the rep
   while window.screen != previous {
     seen.extend(words_on(window.screen))
     previous = window.screen
-    window.press("\x1b[6~")
+    window.press(page_down)
   }
 
   for line in window.app.findings.report {
     for word in line.text.words() { expect seen.has(word) }
   }
+}
+
+test "the report goes back to its top after an edit, and after an undo" {
+  var window = after("{trefoil}{page_down}{home}r", (80, 12))
+  expect window.report_begins("This can't be a flat drawing. ? Was crossing 1 read clockwise?")
+  window.press("{page_down}z")
+  expect window.report_begins("Finished: it can be drawn on a sphere.")
+}
+
+test "an entry that's opened has its report shown from the top" {
+  window = after("{trefoil}sleft\rn{kink}skink\r{page_down}o{down}\r", (80, 12))
+  expect window.report_begins("Finished: it can be drawn on a sphere.")
+  expect window.screen.contains("Bracket: A^7 - A^3 - A^-5")
+}
+
+test "the report stays where it is until the label that's being typed is entered" {
+  var window = after("{trefoil}{page_down}", (80, 12))
+  paged = window.report_rows()
+  expect window.report_begins("Possible matches")
+  for keys in ["{home}{right}{down}?{escape}", "4"] { window.press(keys) }
+  expect window.report_rows() == paged
+
+  window.press(" ")
+  expect window.report_begins("This can't be a flat drawing. ! Strand 4 is used 3 times")
 }

@@ -7,7 +7,9 @@ pub const path = "notebook.json"
 pub const escape = "\x1b"
 pub const up = "\x1b[A"
 pub const down = "\x1b[B"
+pub const right = "\x1b[C"
 pub const left = "\x1b[D"
+pub const page_down = "\x1b[6~"
 pub const home = "\x1b[H"
 pub const end = "\x1b[F"
 pub const delete = "\x1b[3~"
@@ -29,6 +31,24 @@ pub fn Window.press(edit self, keys: Str) {
 pub fn Window.reports(self, text: Str) -> Bool {
   rows = @screen.lines().filter_map(line => line.cut_text("││").1)
   rows.join(" ").replace("│", " ").replace("┃", " ").words().list().join(" ").contains(text)
+}
+
+// Returns the rows of the report that are in view, beside the table or below it. No dialog may be
+// open.
+pub fn Window.report_rows(self) -> List<Text> {
+  lines = @screen.lines()
+  top = lines.find_last_where(line => line.contains("╭")) else panic("there's no report")
+  bottom = lines.find_last_where(line => line.starts_with("╰")) else panic("it has no border")
+  lines[top + 1..bottom].map(line => words_on(line.cut_text("││").1 else line).join(" "))
+}
+
+// Returns whether this is the first text that the report shows, wherever its lines wrap.
+pub fn Window.report_begins(self, text: Str) -> Bool {
+  words_on(@report_rows().join(" ")).join(" ").starts_with(text)
+}
+
+pub fn words_on(screen: Str) -> List<Text> {
+  screen.replace("│", " ").replace("┃", " ").words().map(word => "{word}")
 }
 
 // Returns whether the yes-or-no question has this text, wherever its lines wrap.
