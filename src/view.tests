@@ -1,9 +1,11 @@
 import system { FakeDisk }
+import extra/term_ui as ui
 import ./crossing { Crossing }
 import ./mistakes
 import ./storage
 import ./window {
-  Window, backspace, delete, down, end, escape, home, left, page_down, path, right, up, words_on,
+  Window, backspace, click_first_row, delete, down, end, escape, home, left, page_down, path, right,
+  up, words_on,
 }
 
 with Fs, Disk, FileInfo, FileControl = FakeDisk.new()
@@ -341,4 +343,55 @@ test "the report stays where it is until the label that's being typed is entered
 
   window.press(" ")
   expect window.report_begins("This can't be a flat drawing. ! Strand 4 is used 3 times")
+}
+
+test "the report stays where it is at a save, and when a long label moves it below the table" {
+  var window = after("{trefoil}{page_down}", (80, 12))
+  window.press(each("sleft\r", "123456789"))
+  expect window.report_begins("Possible matches")
+}
+
+// What the report shows in a window that has never been scrolled.
+fn top_of_report(window: Window, size: (Int, Int)) -> List<Text> {
+  var unscrolled = Window { app: window.app, session: ui.Session.new(size) }
+  unscrolled.press("")
+  unscrolled.report_rows()
+}
+
+// A long label widens the table, and a long notice takes rows, so that the report wraps otherwise.
+fn layout(window: Window) -> (Int?, Size) {
+  (window.screen.find_bytes("╮"), window.report_rows().size)
+}
+
+// Each of these leaves no dialog open. A y with no question to answer does nothing.
+const departures: List<Text> = ["ny", "o\ry", "o{down}\ry"]
+
+const other_steps: List<Text> = [
+  escape,
+  "?{escape}",
+  "o{escape}",
+  "s{escape}",
+  "s\x15a\ry",
+  click_first_row,
+]
+
+test "the report is at its top for each new diagram, and otherwise stays where it's paged to" (
+  columns: Columns,
+  rows: Rows,
+  choices: List<u8>,
+) {
+  steps = editing_keys.map(key => "{key}") + departures + other_steps
+  _ = after("{kink}sb\r")
+  var window = after("{trefoil}sa\r", (columns, rows))
+  for choice in choices.first_items(20) {
+    keys = steps[choice % steps.size]
+    window.press(page_down)
+    before = copy window
+    window.press(keys)
+    if window.app.form.crossings != before.app.form.crossings or departures.has(keys) {
+      expect window.report_rows() == top_of_report(window, (columns, rows))
+    } else if window.app.findings == before.app.findings and layout(window) == layout(before) {
+      expect window.report_rows() == before.report_rows()
+    }
+  }
 }

@@ -14,6 +14,7 @@ pub const home = "\x1b[H"
 pub const end = "\x1b[F"
 pub const delete = "\x1b[3~"
 pub const backspace = "\x7f"
+pub const click_first_row = "\x1b[<0;8;3M\x1b[<0;8;3m"
 
 pub data Window { app: App, session: ui.Session, screen: Text = "" }
 
