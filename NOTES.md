@@ -19,6 +19,7 @@ None is open. The owner has settled these:
 6. Saving never loses another entry in my notebook, and replaces one only if I opened it or agreed to.
 7. My diagram is discarded without a question only if the notebook's file has it at that moment.
 8. Typing `,` or `, ` after each label gives the same diagram as typing a Space after each.
+9. After I change the diagram or open another, the report is shown from its first line.
 
 ## Other rules
 - A label is any whole number from 0 to 2^63 - 1, and labels needn't be consecutive.
@@ -37,4 +38,5 @@ None is open. The owner has settled these:
 - A file that isn't a notebook is refused and left alone. A missing or empty one is an empty notebook.
 - `q`, `n` and opening an entry ask before discarding unsaved work, which includes a saved diagram whose entry has since been changed or removed, or whose notebook can't be read. After Ctrl-C or a signal, it's printed instead.
 - Where the report doesn't fit beside the table, it goes below. The picture of a crossing is left out of a short window.
+- The report goes back to its top at each change to the diagram, undo included, at `n`, and when an entry is opened, even the same one. Otherwise it stays the same number of lines down, so a save that adds a match shifts what's below that.
 - Undo goes back as far as the last `n` or opened entry. Removing an entry from the notebook can't be undone.

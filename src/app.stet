@@ -41,6 +41,8 @@ pub type App {
   history: List<Frozen<Form>> = [],
   // The view runs several times for each key, so this is only worked out after a change.
   pub readonly findings: Frozen<Findings>,
+  // Goes up whenever the diagram changes, an entry is opened or a new knot is started.
+  pub readonly revision: Int = 0,
   // The entry that the form was opened from or last saved as.
   pub readonly saved: Saved? = none,
   pub dialog: Dialog? = none,
@@ -50,6 +52,10 @@ pub type App {
 }
   // The marks, the results and the matches are always those of this form and these entries.
   claim identical(@findings, examine(@form.crossings, @entries.value))
+  // The diagram never changes within a revision.
+  claim every method {
+    @form.crossings == old @form.crossings or @revision > old @revision
+  }
 
 // Fails if the notebook can't be read.
 pub fn App.new(notebook_path: Path) -> App {
@@ -68,6 +74,7 @@ pub fn App.change_form<E>(edit self, change: fn(edit Form) fails E) {
   if @form.crossings == before.crossings { return }
   before.discard_typed()
   @history.push(Frozen.of(before))
+  @revision += 1
   @findings = examine(@form.crossings, @entries.value)
 }
 
@@ -75,6 +82,7 @@ pub fn App.undo(edit self) {
   if @form.typed is not none { return @form.discard_typed() }
   earlier = @history.pop() else return @notice.add("There's nothing to undo.")
   @form = earlier.value
+  @revision += 1
   @findings = examine(@form.crossings, @entries.value)
 }
 
@@ -192,5 +200,6 @@ fn App.start_from(edit self, entry: Saved?) {
   @form = if entry is some(opened) { Form.new(opened.crossings) } else { Form.new() }
   @saved = entry
   @history.clear()
+  @revision += 1
   @findings = examine(@form.crossings, @entries.value)
 }

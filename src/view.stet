@@ -54,7 +54,8 @@ fn show_panels(edit app: App, form_width: ui.Length) {
       ui.intercept_keys(event => turn_page(event, min(rows, scroll_rows)))
     }
 
-    show_report(app.findings.report)
+    // A component with a new name isn't scrolled, so each revision's report begins at its top.
+    ui.component("revision {app.revision}", () => show_report(app.findings.report))
   }))
 }
 
