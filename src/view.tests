@@ -395,3 +395,13 @@ test "the report is at its top for each new diagram, and otherwise stays where i
     }
   }
 }
+
+test "a long name is shortened in the title, so that (not saved) shows" {
+  name = "Trefoil from the margin of page 112, second try"
+  (columns, start) = each((80, "Trefoil from the margin of p"), (40, "Trefoil from the margin"))
+  var window = after("{trefoil}s{name}\r{home}u", (columns, 24))
+  expect storage.load(path).knots.keys() == [name]
+  expect window.title() == "{start}… (not saved)"
+  window.press("z")
+  expect window.title().starts_with(start) and not window.screen.contains("not saved")
+}

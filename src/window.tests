@@ -43,6 +43,13 @@ pub fn Window.report_rows(self) -> List<Text> {
   lines[top + 1..bottom].map(line => words_on(line.cut_text("││").1 else line).join(" "))
 }
 
+// Returns the title of the report's panel. No dialog may be open.
+pub fn Window.title(self) -> Text {
+  border = @screen.lines().last_where(line => line.contains("╭ ")) else panic("there's no report")
+  title = border.split_text("╭ ").last() else panic("it has no title")
+  title.replace("─", "").trim_suffix(" ╮")
+}
+
 // Returns whether this is the first text that the report shows, wherever its lines wrap.
 pub fn Window.report_begins(self, text: Str) -> Bool {
   words_on(@report_rows().join(" ")).join(" ").starts_with(text)
