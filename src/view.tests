@@ -2,6 +2,7 @@ import system { FakeDisk }
 import extra/term_ui as ui
 import ./crossing { Crossing }
 import ./mistakes
+import ./notebook { Name }
 import ./storage
 import ./window {
   Window, backspace, click_first_row, delete, down, end, escape, home, left, page_down, path, right,
@@ -298,15 +299,17 @@ type Columns = Int where 40 <= it <= 140
 type Rows = Int where 10 <= it <= 40
 type Digits = Int where 1 <= it <= 19
 
+fn trefoil_above(base: Int) -> Text {
+  trefoil.words().filter_map(word => word.to_int()).map(label => "{base + label} ").join("")
+}
+
 test "any window shows the cursor's row, and pages through every word of the report" (
   columns: Columns,
   rows: Rows,
   digits: Digits,
 ) {
   base = Int(10).pow(digits - 1)
-  labels = trefoil.words().filter_map(word => word.to_int()).map(label => "{base + label} ")
-  var window = Window((columns, rows))
-  window.press(labels.join("") + home)
+  var window = after(trefoil_above(base) + home, (columns, rows))
   expect window.screen.lines().any(line => words_on(line).first_items(2) == ["1", "{base + 1}"])
 
   var seen = Set<Text>(), previous = ""
@@ -404,4 +407,28 @@ test "a long name is shortened in the title, so that (not saved) shows" {
   expect window.title() == "{start}… (not saved)"
   window.press("z")
   expect window.title().starts_with(start) and not window.screen.contains("not saved")
+}
+
+// Some are wide, one is made of two characters, and the last two are drawn as something else.
+const name_pieces = ["a", "Trefoil", " 3_1", "結び目", "e\u{301}", "🪢", "\t", "\n"]
+
+test "any title says when work is unsaved, after as much of the name as fits" (
+  columns: Columns,
+  digits: Digits,
+  choices: List<u8>,
+) {
+  name: Name = "k" + choices.map(choice => name_pieces[choice % name_pieces.size]).join("")
+  crossings = entered(trefoil_above(Int(10).pow(digits - 1)))
+  _ = storage.update(path, book => book.put(name, crossings, none))
+  var window = after("o\r", (columns, 10))
+  expect not window.title().contains("not saved")
+
+  window.press(each("{home}u", "7"))
+  expect window.title().ends_with(" (not saved)")
+  shown = window.title().trim_suffix(" (not saved)")
+  if shown == name or name.has('\t') or name.has('\n') { return }
+  expect shown.ends_with("…") and name.starts_with(shown.trim_suffix("…"))
+
+  // A wide character may leave one column over.
+  expect not window.screen.contains("(not saved) ──")
 }
