@@ -12,6 +12,9 @@ const key_summary = "0-9 label  Space next  u under  z undo  s save  o open  n n
 // The longest label in parentheses, with the panel's border, padding and scrollbar.
 const min_report_width = 28
 
+// A panel's two corners, and a space on each side of its title.
+const title_margin = 4
+
 table style_of(tone: Tone) -> Style {
   :heading => Style { color: :cyan, bold: true }
   :plain   => Style {}
@@ -27,9 +30,9 @@ pub fn show(edit app: App) {
   ui.with_size((columns, _) => {
     form_width = form_view.width(app.form) + 2  // for the border
     if columns - form_width >= min_report_width {
-      ui.row(height: :fill, () => show_panels(edit app, :fixed(form_width)))
+      ui.row(height: :fill, () => show_panels(edit app, form_width, columns - form_width))
     } else {
-      ui.column(height: :fill, () => show_panels(edit app, :fill))
+      ui.column(height: :fill, () => show_panels(edit app, columns, columns))
     }
   })
 
@@ -43,13 +46,14 @@ pub fn show(edit app: App) {
   if app.has_quit { ui.quit() }
 }
 
-fn show_panels(edit app: App, form_width: ui.Length) {
-  ui.panel("Crossings, counterclockwise", width: form_width, () => {
+fn show_panels(edit app: App, form_width: Size, report_width: Size) {
+  ui.panel("Crossings, counterclockwise", width: :fixed(form_width), () => {
     row = form_view.show(app.form, app.findings.mistakes)
     if row != app.form.row { app.change_form(form => form.move_to(row, form.column)) }
   })
 
-  ui.panel(title(app), width: :fill, padding: (1, 0), () => ui.with_size((_, rows) => {
+  heading = title(app, report_width)
+  ui.panel(heading, width: :fill, padding: (1, 0), () => ui.with_size((_, rows) => {
     if app.dialog is none {
       ui.intercept_keys(event => turn_page(event, min(rows, scroll_rows)))
     }
@@ -59,9 +63,12 @@ fn show_panels(edit app: App, form_width: ui.Length) {
   }))
 }
 
-fn title(app: App) -> Text {
+// The panel would cut a long title at its end, so the name is shortened here.
+fn title(app: App, panel_width: Size) -> Text {
   name = if app.saved is some(saved) { "{saved.name}" } else { "New knot" }
-  if app.has_unsaved_work() { "{name} (not saved)" } else { name }
+  status = if app.has_unsaved_work() { " (not saved)" } else { "" }
+  room = max(panel_width - title_margin - status.size, 0)
+  tui.truncate(name.replace("\t", " "), room) + status  // A tab's width depends on its column.
 }
 
 fn show_report(lines: [Line]) {

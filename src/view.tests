@@ -409,6 +409,13 @@ test "a long name is shortened in the title, so that (not saved) shows" {
   expect window.title().starts_with(start) and not window.screen.contains("not saved")
 }
 
+test "a tab in a name doesn't hide (not saved)" {
+  name: Name = "k結び目 3_1a結び目結び目Trefoil\t"
+  crossings = entered(kink)
+  _ = storage.update(path, book => book.put(name, crossings, none))
+  expect after("o\r7", (48, 10)).title().ends_with(" (not saved)")
+}
+
 // Some are wide, one is made of two characters, and the last two are drawn as something else.
 const name_pieces = ["a", "Trefoil", " 3_1", "結び目", "e\u{301}", "🪢", "\t", "\n"]
 
