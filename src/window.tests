@@ -34,6 +34,13 @@ pub fn Window.reports(self, text: Str) -> Bool {
   rows.join(" ").replace("│", " ").replace("┃", " ").words().list().join(" ").contains(text)
 }
 
+// Returns the rows inside the table's panel, which begin with its heading and end with any picture.
+pub fn Window.table_rows(self) -> List<Text> {
+  lines = @screen.lines()
+  bottom = lines.find_where(line => line.starts_with("╰")) else panic("the table has no border")
+  lines[1..bottom].map(line => line.cut_text("││").0.trim_prefix("│"))
+}
+
 // Returns the rows of the report that are in view, beside the table or below it. No dialog may be
 // open.
 pub fn Window.report_rows(self) -> List<Text> {
