@@ -5,7 +5,7 @@ import ./mistakes
 import ./notebook { Name }
 import ./storage
 import ./window {
-  Window, backspace, click_first_row, delete, down, end, escape, home, left, page_down, path, right,
+  Columns, Digits, Rows, Window, backspace, click_first_row, delete, down, end, escape, home, left, page_down, path, right,
   up, words_on,
 }
 
@@ -294,10 +294,6 @@ test "in a short window, the entries are shown and Page Down skips nothing" {
   expect (first_page + window.screen).contains("Possible matches: 0")
   expect first_page.contains("5    2    6    3 1st+3rd")
 }
-
-type Columns = Int where 40 <= it <= 140
-type Rows = Int where 10 <= it <= 40
-type Digits = Int where 1 <= it <= 19
 
 fn trefoil_above(base: Int) -> Text {
   trefoil.words().filter_map(word => word.to_int()).map(label => "{base + label} ").join("")

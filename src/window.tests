@@ -16,6 +16,11 @@ pub const delete = "\x1b[3~"
 pub const backspace = "\x7f"
 pub const click_first_row = "\x1b[<0;8;3M\x1b[<0;8;3m"
 
+// The sizes of a window, and the lengths of a label.
+pub type Columns = Int where 40 <= it <= 140
+pub type Rows = Int where 10 <= it <= 40
+pub type Digits = Int where 1 <= it <= 19
+
 pub data Window { app: App, session: ui.Session, screen: Text = "" }
 
 pub fn Window.new(size: (Int, Int)) -> Window {
