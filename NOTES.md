@@ -38,6 +38,7 @@ None is open. The owner has settled these:
 - A file that isn't a notebook is refused and left alone. A missing or empty one is an empty notebook.
 - `q`, `n` and opening an entry ask before discarding unsaved work, which includes a saved diagram whose entry has since been changed or removed, or whose notebook can't be read. After Ctrl-C or a signal, it's printed instead.
 - Where the report doesn't fit beside the table, it goes below. The picture of a crossing is left out of a short window.
+- Where a row doesn't fit, the cursor's column is whole. The room that's left goes to the columns on its left, nearest first, and then to those on its right. A label that's shortened, in the table or the picture, ends in "…".
 - A name that doesn't fit in the title is shortened with "…", to leave room for "(not saved)".
 - The report goes back to its top at each change to the diagram, undo included, at `n`, and when an entry is opened, even the same one. Otherwise it stays the same number of lines down, so a save that adds a match shifts what's below that.
 - Undo goes back as far as the last `n` or opened entry. Removing an entry from the notebook can't be undone.

@@ -28,7 +28,7 @@ table style_of(tone: Tone) -> Style {
 pub fn show(edit app: App) {
   ui.intercept_keys(event => event is :key(key, mods) and press(edit app, key, mods))
   ui.with_size((columns, _) => {
-    form_width = form_view.width(app.form) + 2  // for the border
+    form_width = form_view.width(app.form, app.findings.mistakes) + 2  // for the border
     if columns - form_width >= min_report_width {
       ui.row(height: :fill, () => show_panels(edit app, form_width, columns - form_width))
     } else {

@@ -5,8 +5,8 @@ import ./mistakes
 import ./notebook { Name }
 import ./storage
 import ./window {
-  Columns, Digits, Rows, Window, backspace, click_first_row, delete, down, end, escape, home, left, page_down, path, right,
-  up, words_on,
+  Columns, Digits, Rows, Window, backspace, click_first_row, delete, down, end, escape, home, left,
+  page_down, path, right, up, words_on,
 }
 
 with Fs, Disk, FileInfo, FileControl = FakeDisk.new()
