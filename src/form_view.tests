@@ -132,3 +132,10 @@ test "whatever is typed in any window, the cell at the cursor can be read" (
     expect_readable(window)
   }
 }
+
+test "a long notice leaves room for the cell at the cursor" {
+  var window = Window((40, 10))
+  window.press("1 1 2 2 s{"Trefoil from the margin of page 112, second try. ".repeat(2)}\r")
+  expect window.screen.contains("Saved as Trefoil")
+  expect shown_under(window, "Under") == "1st+3rd"
+}
