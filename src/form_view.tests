@@ -1,7 +1,7 @@
 import system { FakeDisk }
 import ./window {
-  Columns, Digits, Rows, Window, backspace, click_first_row, down, end, home, left, right, up,
-  words_on,
+  Columns, Digits, Rows, Window, backspace, click_first_row, down, end, escape, home, left, pasted,
+  path, right, up, words_on,
 }
 
 with Fs, Disk, FileInfo, FileControl = FakeDisk.new()
@@ -97,7 +97,16 @@ test "each column can be read at each width, and a table that fits is whole" {
   }
 }
 
-type Step = enter(Digits) | half_type(Digits) | press(u8) | resize(Columns, Rows)
+type NameSize = Int where 1 <= it <= 1000
+
+type Step =
+  | enter(Digits)
+  | half_type(Digits)
+  | press(u8)
+  | resize(Columns, Rows)
+  | save(NameSize)
+  | remove_entry
+  | damage_notebook
 
 const other_keys = [
   " ",
@@ -114,7 +123,7 @@ const other_keys = [
   click_first_row,
 ]
 
-test "whatever is typed in any window, the cell at the cursor can be read" (
+test "whatever is done in any window, the cell at the cursor and (not saved) can be read" (
   columns: Columns,
   rows: Rows,
   steps: List<Step>,
@@ -122,14 +131,19 @@ test "whatever is typed in any window, the cell at the cursor can be read" (
   var window = Window((columns, rows))
   for step in steps.first_items(60) {
     if step is :resize(new_columns, new_rows) { window.session.resize((new_columns, new_rows)) }
+    if step is :damage_notebook { Fs.files[path] = copy `{"knots":`.bytes }
     window.press(match step {
       :enter(digits) => "{longest[..digits]} "
       :half_type(digits) => longest[..digits]
       :press(choice) => other_keys[choice % other_keys.size]
-      :resize(_, _) => ""
+      :save(size) => "s\x15{pasted("a".repeat(size))}\r"
+      :remove_entry => "oxy"
+      :resize(_, _) | :damage_notebook => ""
     })
 
+    if window.app.dialog is not none { window.press(escape) }
     expect_readable(window)
+    expect window.title().ends_with(" (not saved)") == window.app.has_unsaved_work()
   }
 }
 

@@ -16,6 +16,8 @@ pub const delete = "\x1b[3~"
 pub const backspace = "\x7f"
 pub const click_first_row = "\x1b[<0;8;3M\x1b[<0;8;3m"
 
+pub fn pasted(text: Str) -> Text { "\x1b[200~{text}\x1b[201~" }
+
 // The sizes of a window, and the lengths of a label.
 pub type Columns = Int where 40 <= it <= 140
 pub type Rows = Int where 10 <= it <= 40
