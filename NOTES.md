@@ -20,6 +20,8 @@ None is open. The owner has settled these:
 7. My diagram is discarded without a question only if the notebook's file has it at that moment.
 8. Typing `,` or `, ` after each label gives the same diagram as typing a Space after each.
 9. After I change the diagram or open another, the report is shown from its first line.
+10. In any window of at least 40 columns and 10 rows, with no dialog open, I can read the cell at the cursor, and "(not saved)" whenever it applies.
+11. A shortened label never looks like a whole one.
 
 ## Other rules
 - A label is any whole number from 0 to 2^63 - 1, and labels needn't be consecutive.
@@ -39,6 +41,7 @@ None is open. The owner has settled these:
 - `q`, `n` and opening an entry ask before discarding unsaved work, which includes a saved diagram whose entry has since been changed or removed, or whose notebook can't be read. After Ctrl-C or a signal, it's printed instead.
 - Where the report doesn't fit beside the table, it goes below. The picture of a crossing is left out of a short window.
 - Where a row doesn't fit, the cursor's column is whole. The room that's left goes to the columns on its left, nearest first, and then to those on its right. A label that's shortened, in the table or the picture, ends in "…".
+- A notice at the foot of the screen is shortened with "…" where it would crowd out the cursor's row.
 - A name that doesn't fit in the title is shortened with "…", to leave room for "(not saved)".
 - The report goes back to its top at each change to the diagram, undo included, at `n`, and when an entry is opened, even the same one. Otherwise it stays the same number of lines down, so a save that adds a match shifts what's below that.
 - Undo goes back as far as the last `n` or opened entry. Removing an entry from the notebook can't be undone.

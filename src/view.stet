@@ -12,6 +12,9 @@ const key_summary = "0-9 label  Space next  u under  z undo  s save  o open  n n
 // The longest label in parentheses, with the panel's border, padding and scrollbar.
 const min_report_width = 28
 
+// The table's border, its heading and the cursor's row. Stacked panels share their rows equally.
+const min_panel_height = 4
+
 // A panel's two corners, and a space on each side of its title.
 const title_margin = 4
 
@@ -27,20 +30,16 @@ table style_of(tone: Tone) -> Style {
 // This runs again after every key, so the state may only change inside a handler.
 pub fn show(edit app: App) {
   ui.intercept_keys(event => event is :key(key, mods) and press(edit app, key, mods))
-  ui.with_size((columns, _) => {
+  ui.with_size((columns, rows) => {
     form_width = form_view.width(app.form, app.findings.mistakes) + 2  // for the border
     if columns - form_width >= min_report_width {
       ui.row(height: :fill, () => show_panels(edit app, form_width, columns - form_width))
+      show_footer(app.notice, rows - min_panel_height)
     } else {
       ui.column(height: :fill, () => show_panels(edit app, columns, columns))
+      show_footer(app.notice, rows - 2 * min_panel_height)
     }
   })
-
-  if app.notice.is_empty() {
-    ui.label(key_summary, style: Style { dim: true })
-  } else {
-    ui.text(app.notice, style: Style { bold: true })
-  }
 
   dialogs.show(edit app)
   if app.has_quit { ui.quit() }
@@ -60,6 +59,14 @@ fn show_panels(edit app: App, form_width: Size, report_width: Size) {
 
     // A component with a new name isn't scrolled, so each revision's report begins at its top.
     ui.component("revision {app.revision}", () => show_report(app.findings.report))
+  }))
+}
+
+// A notice always gets its first row, and only takes others that the panels can spare.
+fn show_footer(notice: Str, spare_rows: Int) {
+  if notice.is_empty() { return ui.label(key_summary, style: Style { dim: true }) }
+  ui.column(height: :at_most(max(spare_rows, 1)), () => ui.text(notice, style: Style {
+    bold: true,
   }))
 }
 
