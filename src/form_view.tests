@@ -81,19 +81,21 @@ fn expect_readable(window: Window) {
 
 test "each column can be read at each width, and a table that fits is whole" {
   set_time_limit(120s)
-  (columns, digits) = (each(40..=100), each(1..=19))
-  label = longest[..digits]
-  var window = Window((columns, 24))
-  window.press("{label} {label} 2 {label} {home}")
+  label = longest[..each(1..=19)]
+  var window = Window((80, 24))
+  window.press("{label} {label} 2 {label} ")
 
-  // The borders, the row's number, the four entries, Under, the gaps and the scrollbar.
-  width = max(4, digits + 1)
-  fits = 2 + 3 + 4 * width + 7 + 5 + 1 <= columns
+  width = max(4, label.size + 1)
   entries = ["!{label}", "!{label}", "2", "!{label}"].map(entry => entry.pad_start(width))
-  for _ in headings {
-    expect_readable(window)
-    expect window.table_rows()[1].contains("1 {entries.join(" ")} 1st+3rd") == fits
-    window.press(right)
+  for columns in 40..=100 {
+    // The borders, the row's number, the four entries, Under, the gaps and the scrollbar.
+    fits = 2 + 3 + 4 * width + 7 + 5 + 1 <= columns
+    window.session.resize((columns, 24))
+    for key in [home, right, right, right, right] {
+      window.press(key)
+      expect_readable(window)
+      expect window.table_rows()[1].contains("1 {entries.join(" ")} 1st+3rd") == fits
+    }
   }
 }
 
