@@ -6,7 +6,7 @@ A full-screen terminal form for copying a hand-drawn knot or link, crossing by c
     tmp/knots links.json    # or in this file
 
 ## Entering a knot
-Number the strands of your sketch, with a new number after every crossing, whether the strand goes over or under. At each crossing, enter the four strands counterclockwise, with Space after each. The first and third pass underneath, as in the knot tables' PD codes, unless you press `u`.
+Number the strands of your sketch, with a new number after every crossing, whether the strand goes over or under. At each crossing, enter the four strands counterclockwise, with Space or a comma after each. So `1 4 2 5`, `1,4,2,5` and `1, 4, 2, 5` are all the same crossing. The first and third pass underneath, as in the knot tables' PD codes, unless you press `u`.
 
 For a left-handed trefoil, type `1 4 2 5 3 6 4 1 5 2 6 3` and Space:
 

@@ -49,6 +49,8 @@ pub type App {
   pub readonly has_quit: Bool = false,
   // A line that's shown until the next key.
   pub notice: Text = "",
+  // Whether the last key was a comma in the form, in which case a Space does nothing.
+  pub is_after_comma: Bool = false,
 }
   // The marks, the results and the matches are always those of this form and these entries.
   claim identical(@findings, examine(@form.crossings, @entries.value))
@@ -92,6 +94,11 @@ pub fn App.type_digit(edit self, digit: Int) {
   @change_form(form => form.type_digit(digit)) catch _ {
     @notice = "That number is too large for a label."
   }
+}
+
+pub fn App.type_comma(edit self) {
+  if @form.typed is not none { @change_form(form => form.next()) }
+  @is_after_comma = true
 }
 
 // This goes by the notebook as it was last read. Before discarding work, ask `would_lose_work`.

@@ -28,6 +28,7 @@ data Model {
   origin: Page? = none,
   question: Question? = none,
   has_quit: Bool = false,
+  last_key: Text = "",
 }
 
 fn Model.is_unsaved(self) -> Bool {
@@ -36,7 +37,8 @@ fn Model.is_unsaved(self) -> Bool {
 }
 
 fn Model.press(edit self, edit shelf: Shelf, key: Str) {
-  question = @question else return @press_in_form(shelf, key)
+  previous = replace(edit @last_key, key)
+  question = @question else return @press_in_form(shelf, key, previous)
   is_answer = key == escape or (question is not (:name(_) | :choose(_)) and key is "y" | "n")
   if is_answer { @question = none }
   match (question, key) {
@@ -58,7 +60,7 @@ fn Model.press(edit self, edit shelf: Shelf, key: Str) {
   }
 }
 
-fn Model.press_in_form(edit self, shelf: Shelf, key: Str) {
+fn Model.press_in_form(edit self, shelf: Shelf, key: Str, previous: Str) {
   var before = copy @form
   before.discard_typed()
   match key {
@@ -66,6 +68,8 @@ fn Model.press_in_form(edit self, shelf: Shelf, key: Str) {
     "z" => return if @earlier.pop() is some(form) { @form = form }
     "n" | "q" => return @ask_to_leave(shelf, none, key == "q")
     "s" | "o" => @form.enter_typed()
+    "," => if @form.typed is not none { @form.next() }
+    " " if previous == "," => {}
     " " | "\r" => @form.next()
     "u" => @form.switch_under()
     "r" => @form.reverse_crossing()
@@ -162,13 +166,14 @@ fn check(window: Window, model: Model, shelf: Shelf) {
   expect window.reports("Possible matches: {listed.size} {said}")
 }
 
-// Two unknots, the two trefoils and a draft, so that entries often match and often differ.
+// Three unknots, the two trefoils and a draft, so that entries often match and often differ.
 const knots = [
   "1 1 2 2 ",
   "1 2 2 1",
   "1 4 2 5 3 6 4 1 5 2 6 3 ",
   "4 2 5 1 6 4 1 3 2 6 3 5 ",
   "1 2 ",
+  "1,1, 2 ,2,",
 ]
 
 // Mostly keys that mean something just now, and some that are meant for another screen.
@@ -178,7 +183,21 @@ fn next_keys(model: Model, edit rng: random.Rng) -> List<Text> {
   }
 
   keys: List<Text> = match model.question {
-    none if rng.below(3) == 0 => ["1", " ", "u", "u", "r", "x", "z", "z", "y", up, home, delete]
+    none if rng.below(3) == 0 => [
+      "1",
+      " ",
+      ",",
+      "u",
+      "u",
+      "r",
+      "x",
+      "z",
+      "z",
+      "y",
+      up,
+      home,
+      delete,
+    ]
     none => ["s", "s", "s", "s", "o", "o", "o", "n", "n", "z", "q"]
     some(:name("")) => ["a", "a", "y", "y", "\r", escape]
     some(:name(_)) => ["\r", "\r", "\r", "\r", "\r", "\x15", "\x15", "a", escape]

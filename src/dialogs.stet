@@ -7,6 +7,7 @@ import ./catalog { Entry }
 const keys = [
   ("0-9", "type a strand's label"),
   ("Space Enter Tab", "enter it, and go on"),
+  ("Comma", "end a label, as in 1,4,2,5 or 1, 4, 2, 5"),
   ("Arrows Home End", "move around the form"),
   ("Backspace Del", "take back a digit or an entry"),
   ("u", "swap which two strands pass underneath"),

@@ -29,7 +29,11 @@ table style_of(tone: Tone) -> Style {
 
 // This runs again after every key, so the state may only change inside a handler.
 pub fn show(edit app: App) {
-  ui.intercept_keys(event => event is :key(key, mods) and press(edit app, key, mods))
+  ui.intercept_keys(event => {
+    is_after_comma = replace(edit app.is_after_comma, false)
+    event is :key(key, mods) and press(edit app, key, mods, is_after_comma)
+  })
+
   ui.with_size((columns, rows) => {
     form_width = form_view.width(app.form, app.findings.mistakes) + 2  // for the border
     if columns - form_width >= min_report_width {
@@ -48,7 +52,10 @@ pub fn show(edit app: App) {
 fn show_panels(edit app: App, form_width: Size, report_width: Size) {
   ui.panel("Crossings, counterclockwise", width: :fixed(form_width), () => {
     row = form_view.show(app.form, app.findings.mistakes)
-    if row != app.form.row { app.change_form(form => form.move_to(row, form.column)) }
+    if row != app.form.row {
+      app.change_form(form => form.move_to(row, form.column))
+      app.is_after_comma = false
+    }
   })
 
   heading = title(app, report_width)
@@ -98,7 +105,7 @@ fn turn_page(event: tui.Event, rows: Size) -> Bool {
 }
 
 // Returns whether the key means anything to the form.
-fn press(edit app: App, key: Key, mods: tui.Mods) -> Bool {
+fn press(edit app: App, key: Key, mods: tui.Mods, is_after_comma: Bool) -> Bool {
   app.notice.clear()
   if app.dialog is not none { return false }
   if key is :tab and mods is :shift {
@@ -109,6 +116,8 @@ fn press(edit app: App, key: Key, mods: tui.Mods) -> Bool {
   if mods is not :plain { return false }
   match key {
     :char(char) if char.to_digit(10) is some(digit) => app.type_digit(digit)
+    :char(',') => app.type_comma()
+    :char(' ') if is_after_comma => {}
     :char(' ') | :enter | :tab | :right => app.change_form(form => form.next())
     :left => app.change_form(form => form.previous())
     :up => app.change_form(form => form.move_to(form.row - 1, form.column))

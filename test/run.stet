@@ -55,6 +55,8 @@ fn main() {
   session([
     ("1 4 2 5 3 6 4 1 5 2 6 3 ", "Bracket: A^7 - A^3 - A^-5"),
     ("strefoil\r", "Saved as trefoil."),
+    ("n1,1, 2,2,", "Bracket: -A^3"),
+    ("skink, with commas\r", "Saved as kink, with commas."),
   ])
 
   // The notebook outlasts the program. The others are the largest diagram that has results, and one
