@@ -1,3 +1,4 @@
+import io
 import system { FakeDisk }
 import extra/term_ui as ui
 import ./crossing { Crossing, Label }
@@ -471,4 +472,11 @@ test "commas give the same form as Spaces, wherever the labels are typed" (
     with_spaces.press("{move}{label} ")
     expect with_commas.app.form == with_spaces.app.form
   }
+}
+
+test "a save starts a new notebook once another program has emptied or removed it" {
+  var window = after("{trefoil}sa\rn{kink}")
+  if each(true, false) { Fs.files[path] = [] } else { io.remove(path) }
+  window.press("sb\r")
+  expect storage.load(path).knots.keys() == ["b"] and window.app.dialog is none
 }
