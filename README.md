@@ -36,6 +36,7 @@ Each proof is about calculations that return an answer.
 - Renumbering the strands never changes whether a diagram is finished, or its results.
 - The search of the notebook finds every entry whose results match, mirror images included, and no other. Each entry has the results of its own diagram. That the search is given your results and the notebook that was read is only tested.
 - The report is never stale: after every command, it's the one for the diagram in the form and the entries as they were last read. Putting the findings into words, drawing them, and when the notebook is read again are only tested.
+- Every command that changes the diagram starts a new revision of it. That the report then goes back to its top is only tested.
 - Putting a knot in the notebook, or removing one, changes no other entry. It's refused exactly when it would lose a diagram other than the one that it was told it could. Asking you about that, and writing the file, are only tested.
 
 ## What's only tested
@@ -47,6 +48,9 @@ Random diagrams are closed braids, and sketches that can be any flat diagram.
 - As a check on the proofs' definitions, the bracket and the colorings agree with the knot tables, and with slow models on sketches of up to 24 crossings. The loops and colorings are those that the polynomial implies.
 - Two windows press random keys, which edit, undo, save, open, remove, start anew and quit, on a disk that's sometimes full, with a file that's sometimes cut short or loses its entries. After each key, the file, the form, the questions and the possible matches agree with a model. So no other entry is lost, unsaved work goes only after `y`, and a match is never shown as proof.
 - The whole report can be read in any window of at least 40 columns and 10 rows, however long the labels are.
+- So can the cell at the cursor and "(not saved)", after random keys and resizes, with long names and notices. A label that's shortened, in the table or the picture, ends in "…".
+- The report is at its top after a change, an undo, `n` or opening an entry, and other keys leave it where it was paged to.
+- Labels that are ended by commas give the same form as those that are ended by Space.
 - The notebook survives a power cut, a full disk and two copies of the program saving at once.
 
 Outside the bracket, overflow is checked at run time, so the count of colorings or a power can't wrap around.
