@@ -72,9 +72,8 @@ fn show_panels(edit app: App, form_width: Size, report_width: Size) {
 // A notice always gets its first row, and only takes others that the panels can spare.
 fn show_footer(notice: Str, spare_rows: Int) {
   if notice.is_empty() { return ui.label(key_summary, style: Style { dim: true }) }
-  ui.column(height: :at_most(max(spare_rows, 1)), () => ui.text(notice, style: Style {
-    bold: true,
-  }))
+  most_rows = max(spare_rows, 1)
+  ui.column(height: :at_most(most_rows), () => ui.text(notice, style: Style { bold: true }))
 }
 
 // The panel would cut a long title at its end, so the name is shortened here.
