@@ -1,14 +1,16 @@
 # Notes
 
 ## Open questions about the spec
-None is open. The owner has settled these:
+- Should the list stay open after an entry is removed? It closes, as it always has, and so the search is forgotten. But the ticket's case 6 says to close the list after `x` and `y`.
+- Should `c` enter a half-typed label, as `s` does? The diagram mustn't change, so the label stays half typed, but the code is that of the diagram with it.
+
+The owner has settled these:
 - "Small" means 24 crossings or fewer. A larger diagram is still traced, checked and saved, but has no results.
 - Matches compare the normalized bracket.
 - Links are allowed, so a diagram may have several loops, even in separate pieces.
 - Closing the terminal may lose unsaved work. No drafts go in the notebook.
 - If another program empties or removes the notebook, the next save starts a new one, with no offer to restore.
 - The program asks before discarding a saved diagram whose entry has since been changed or removed.
-- Pasting a whole code is wanted, but isn't built yet. The form ignores a paste.
 
 ## Rules that must always hold
 1. A diagram is called finished only if it uses every strand label exactly twice and can be drawn on a sphere.
@@ -22,6 +24,8 @@ None is open. The owner has settled these:
 9. After I change the diagram or open another, the report is shown from its first line.
 10. In any window of at least 40 columns and 10 rows, with no dialog open, I can read the cell at the cursor, and "(not saved)" whenever it applies.
 11. A shortened label never looks like a whole one.
+12. Pasting the code that `c` gives always yields my diagram's results, and then the same code again.
+13. Pasting a table never changes or removes an entry in my notebook.
 
 ## Other rules
 - A label is any whole number from 0 to 2^63 - 1, and labels needn't be consecutive.
@@ -36,12 +40,20 @@ None is open. The owner has settled these:
 - Each separate piece of a diagram has its regions listed as if it were alone on the sphere.
 - Unfinished and impossible diagrams can be saved, but never match. A saved knot is listed among its own matches.
 - Names are compared exactly, once spaces around them are trimmed.
-- The notebook is read at the start, at `o`, before leaving a diagram that seems saved, and at each save or removal that succeeds or finds the entry changed. What another copy saves shows up then.
+- The notebook is read at the start, at `o`, before leaving a diagram that seems saved, when a table is added, and at each save or removal that succeeds or finds the entry changed. What another copy saves shows up then.
 - A file that isn't a notebook is refused and left alone. A missing or empty one is an empty notebook.
-- `q`, `n` and opening an entry ask before discarding unsaved work, which includes a saved diagram whose entry has since been changed or removed, or whose notebook can't be read. After Ctrl-C or a signal, it's printed instead.
+- `q`, `n`, pasting a code and opening an entry ask before discarding unsaved work, which includes a saved diagram whose entry has since been changed or removed, or whose notebook can't be read. After Ctrl-C or a signal, it's printed instead.
 - Where the report doesn't fit beside the table, it goes below. The picture of a crossing is left out of a short window.
 - Where a row doesn't fit, the cursor's column is whole. The room that's left goes to the columns on its left, nearest first, and then to those on its right. A label that's shortened, in the table or the picture, ends in "…".
 - A notice at the foot of the screen is shortened with "…" where it would crowd out the cursor's row.
 - A name that doesn't fit in the title is shortened with "…", to leave room for "(not saved)".
-- The report goes back to its top at each change to the diagram, undo included, at `n`, and when an entry is opened, even the same one. Otherwise it stays the same number of lines down, so a save that adds a match shifts what's below that.
-- Undo goes back as far as the last `n` or opened entry. Removing an entry from the notebook can't be undone.
+- The report goes back to its top at each change to the diagram, undo included, at `n`, and when a code is pasted or an entry is opened, even the same one. Otherwise it stays the same number of lines down, so a save that adds a match shifts what's below that.
+- Undo goes back as far as the last `n`, pasted code or opened entry. Removing an entry from the notebook, or adding a table, can't be undone.
+- In a code, `X` and `PD` are capitals, a label has no sign, and white space is any of Unicode's. Bare labels have no brackets around them, and no comma comes before the first label or crossing, or after the last.
+- A paste does nothing while the help, a question or the code is showing.
+- A table's names are trimmed like any other. A table with only blank lines adds nothing, and nothing is asked.
+- The first taken name is the first in the table's order.
+- The list stays open whether a table is added, refused or declined, and a search that was kept still applies.
+- Each `/` starts an empty search, and each change to the search selects the first name that's listed. Spaces in a search count.
+- Once Enter has kept a search, keys and pastes act on the list again, so Esc closes it.
+- An underpass is written from the first entry to the third, or after `u` from the second to the fourth. A loop of two strands that never passes underneath has the same code in either direction.
