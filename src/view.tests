@@ -6,19 +6,11 @@ import ./mistakes
 import ./notebook { Name }
 import ./storage
 import ./window {
-  Columns, Digits, Rows, Window, backspace, click_first_row, delete, down, end, escape, home, left,
-  page_down, pasted, path, right, up, words_on,
+  Columns, Digits, Rows, Window, after, backspace, click_first_row, delete, down, end, entered,
+  escape, home, in_notebook, kink, left, page_down, pasted, path, right, trefoil, up, words_on,
 }
 
 with Fs, Disk, FileInfo, FileControl = FakeDisk.new()
-
-fn after(keys: Str, size: (Int, Int) = (80, 24)) -> Window {
-  var window = Window(size)
-  window.press(keys)
-  window
-}
-
-fn entered(keys: Str) -> List<Crossing> { after(keys).app.form.crossings }
 
 test "labels fill the rows, with or without a stop at the last column" {
   rows = [Crossing { strands: [1, 4, 2, 5] }, Crossing { strands: [3, 16, none, none] }]
@@ -105,8 +97,6 @@ test "no crossing is called the only cause while the rest use a label three time
   expect not window.reports("The rest fit")
 }
 
-const trefoil = "1 4 2 5 3 6 4 1 5 2 6 3 "
-
 test "a finished diagram has results, which follow each change" {
   var window = after(trefoil)
   expect window.reports("Three-colorings: 9 (6 nontrivial) Bracket: A^7 - A^3 - A^-5")
@@ -158,10 +148,6 @@ test "whatever is typed, the report is up to date and all of it can be undone" (
   window.press("z".repeat(keys.size))
   expect window.app.form.crossings.is_empty()
 }
-
-const kink = "1 1 2 2 "
-
-fn in_notebook(name: Str) -> List<Crossing>? { storage.load(path).knots.get(name) }
 
 test "s saves the knot under a name, with the label that's being typed" {
   window = after("1 1 2 2s quirk 3_1 \r")

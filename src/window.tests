@@ -1,6 +1,8 @@
 // The program in a window with no terminal, for the tests that press keys.
 import extra/term_ui as ui
 import ./app { App }
+import ./crossing { Crossing }
+import ./storage
 import ./view
 
 pub const path = "notebook.json"
@@ -15,6 +17,9 @@ pub const end = "\x1b[F"
 pub const delete = "\x1b[3~"
 pub const backspace = "\x7f"
 pub const click_first_row = "\x1b[<0;8;3M\x1b[<0;8;3m"
+
+pub const trefoil = "1 4 2 5 3 6 4 1 5 2 6 3 "
+pub const kink = "1 1 2 2 "
 
 pub fn pasted(text: Str) -> Text { "\x1b[200~{text}\x1b[201~" }
 
@@ -34,6 +39,16 @@ pub fn Window.press(edit self, keys: Str) {
   frame = @session.render((edit provider) => with ui.View = edit provider { view.show(edit @app) })
   @screen = frame.text()
 }
+
+pub fn after(keys: Str, size: (Int, Int) = (80, 24)) -> Window {
+  var window = Window(size)
+  window.press(keys)
+  window
+}
+
+pub fn entered(keys: Str) -> List<Crossing> { after(keys).app.form.crossings }
+
+pub fn in_notebook(name: Str) -> List<Crossing>? { storage.load(path).knots.get(name) }
 
 // Returns whether the right-hand panel has this text, wherever its lines wrap.
 pub fn Window.reports(self, text: Str) -> Bool {
