@@ -7,6 +7,7 @@ import ./crossing { Crossing }
 import ./form { Form }
 import ./mistakes { Mistakes }
 import ./notebook { Conflict, Name, Notebook }
+import ./pd_code
 import ./report { Line }
 import ./storage
 
@@ -22,7 +23,7 @@ fn examine(crossings: [Crossing], entries: [Entry]) -> Frozen<Findings> {
 pub data Saved { name: Name, crossings: List<Crossing> }
 
 // The ways to leave the diagram that's in the form.
-pub type Departure = quit | start_new | open(Saved)
+pub type Departure = quit | start_new | open(Saved) | paste(Frozen<List<Crossing>>)
 
 pub type Dialog =
   | help
@@ -41,7 +42,7 @@ pub type App {
   history: List<Frozen<Form>> = [],
   // The view runs several times for each key, so this is only worked out after a change.
   pub readonly findings: Frozen<Findings>,
-  // Goes up whenever the diagram changes, an entry is opened or a new knot is started.
+  // Goes up whenever the diagram changes, an entry is opened or a new knot is started or pasted.
   pub readonly revision: Int = 0,
   // The entry that the form was opened from or last saved as.
   pub readonly saved: Saved? = none,
@@ -189,6 +190,16 @@ pub fn App.remove(edit self, entry: Saved) {
   @notice = "Removed {entry.name}."
 }
 
+pub fn App.paste_code(edit self, pasted: Str) {
+  @notice.clear()
+  crossings = pd_code.parse(pasted) catch e {
+    @notice = "Not a PD code at line {e.line}, column {e.column}: {e.message}."
+    return
+  }
+
+  @ask_to_leave(:paste(Frozen.of(crossings)))
+}
+
 pub fn App.ask_to_leave(edit self, departure: Departure) {
   if @would_lose_work() { @dialog = :discarding(departure) } else { @leave(departure) }
 }
@@ -197,14 +208,15 @@ pub fn App.leave(edit self, departure: Departure) {
   @dialog = none
   match departure {
     :quit => @has_quit = true
-    :start_new => @start_from(none)
-    :open(entry) => @start_from(entry)
+    :start_new => @start_from([], none)
+    :open(entry) => @start_from(entry.crossings, entry)
+    :paste(crossings) => @start_from(crossings.value, none)
   }
 }
 
 // The history goes too, or an undo and a save would put one knot under another's name.
-fn App.start_from(edit self, entry: Saved?) {
-  @form = if entry is some(opened) { Form.new(opened.crossings) } else { Form.new() }
+fn App.start_from(edit self, crossings: [Crossing], entry: Saved?) {
+  @form = Form.new(crossings)
   @saved = entry
   @history.clear()
   @revision += 1

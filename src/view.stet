@@ -31,7 +31,14 @@ table style_of(tone: Tone) -> Style {
 pub fn show(edit app: App) {
   ui.intercept_keys(event => {
     is_after_comma = replace(edit app.is_after_comma, false)
-    event is :key(key, mods) and press(edit app, key, mods, is_after_comma)
+    match event {
+      :key(key, mods) => press(edit app, key, mods, is_after_comma)
+      :paste(text) if app.dialog is none => {
+        app.paste_code(text)
+        true
+      }
+      else => false
+    }
   })
 
   ui.with_size((columns, rows) => {

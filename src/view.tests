@@ -351,7 +351,7 @@ fn layout(window: Window) -> (Int?, Size) {
 }
 
 // Each of these leaves no dialog open. A y with no question to answer does nothing.
-const departures: List<Text> = ["ny", "o\ry", "o{down}\ry"]
+const departures: List<Text> = ["ny", "o\ry", "o{down}\ry", "{pasted(trefoil)}y"]
 
 const other_steps: List<Text> = [
   escape,
@@ -359,6 +359,7 @@ const other_steps: List<Text> = [
   "o{escape}",
   "s{escape}",
   "s\x15a\ry",
+  pasted("not a code"),
   click_first_row,
 ]
 

@@ -21,6 +21,13 @@ pub const click_first_row = "\x1b[<0;8;3M\x1b[<0;8;3m"
 pub const trefoil = "1 4 2 5 3 6 4 1 5 2 6 3 "
 pub const kink = "1 1 2 2 "
 
+pub const knot_table: List<Text> = [
+  "3_1: [[1,5,2,4],[3,1,4,6],[5,3,6,2]]",
+  "",
+  "4_1\t[[4,2,5,1],[8,6,1,5],[6,3,7,4],[2,7,3,8]]",
+  "p. 12: Hopf: X[4,1,3,2], X[2,3,1,4]",
+]
+
 pub fn pasted(text: Str) -> Text { "\x1b[200~{text}\x1b[201~" }
 
 // The sizes of a window, and the lengths of a label.
@@ -82,6 +89,12 @@ pub fn Window.title(self) -> Text {
 // Returns whether this is the first text that the report shows, wherever its lines wrap.
 pub fn Window.report_begins(self, text: Str) -> Bool {
   words_on(@report_rows().join(" ")).join(" ").starts_with(text)
+}
+
+// Returns whether the rows below the panels have this text, wherever its lines wrap.
+pub fn Window.tells(self, text: Str) -> Bool {
+  footer = @screen.lines().reversed().split_where(line => line.contains("╰"))[0].reversed()
+  words_on(footer.join(" ")).join(" ").contains(text)
 }
 
 pub fn words_on(screen: Str) -> List<Text> {
