@@ -8,6 +8,16 @@ const brackets = [("[", "]"), ("(", ")"), ("\{", "}")]
 // A terminal may end a paste's lines in CR, LF or both.
 pub fn with_line_feeds(pasted: Str) -> Text { pasted.replace("\r\n", "\n").replace("\r", "\n") }
 
+// A code is written as one word for each crossing, so that it can be wrapped between them.
+pub fn words(rows: [[Label; 4]]) -> List<Text> {
+  List.filled_by(rows.size, index => {
+    [a, b, c, d] = rows[index]
+    before = if index == 0 { "PD[" } else { "" }
+    after = if index == rows.size - 1 { "]" } else { "," }
+    "{before}X[{a},{b},{c},{d}]{after}"
+  })
+}
+
 // Fails with a scan.ParseError, which says where the text stops being a code.
 pub fn parse(pasted: Str) -> List<Crossing> {
   text = with_line_feeds(pasted)

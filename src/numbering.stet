@@ -1,0 +1,58 @@
+// Numbers a diagram's strands as the knot tables do, since other tools read directions from labels.
+import arrays
+import ./crossing { Crossing, Label }
+import ./flatness
+import ./results
+import ./tracing
+import ./wiring { End, Wiring, crossing_of, label_at, opposite, place_of, turned }
+
+// Returns the same crossings in the same order. The strands are numbered along each loop, and each
+// crossing begins at its incoming under-strand.
+pub fn as_in_tables(crossings: [Crossing]) -> List<[Label; 4]>? {
+  claim (result is none) == (results.of(crossings) is :unfinished)
+
+  joined = Wiring.of(crossings)
+  if not flatness.is_finished(joined) { return none }
+  walks = tracing.loops(joined)
+    .map(each => directed(crossings, joined, each.entries))
+    .sorted_by(walk => label_of(crossings, walk[0]))
+
+  var numbers: List<Label> = List.filled(joined.mates.size, 0)
+  var incoming: List<End> = List.filled(crossings.size, 0)
+  for index, entry in walks.flat_map(walk => walk) {
+    numbers[entry] = index + 1
+    numbers[joined.mates[entry]] = index + 1
+    if is_under(joined, entry) { incoming[crossing_of(entry)] = entry }
+  }
+
+  incoming
+    .map(end => [end, turned(end), opposite(end), turned(opposite(end))])
+    .map(ends => arrays.map(ends, end => numbers[end]))
+}
+
+// A walk has the end at which each strand of a loop goes into a crossing. This returns the one that
+// starts at the loop's lowest label and heads the right way.
+fn directed(crossings: [Crossing], joined: Wiring, traced: [End]) -> List<End> {
+  forward = from_lowest(crossings, traced)
+  backward = from_lowest(crossings, traced.reversed().map(entry => joined.mates[entry]))
+  is_forward = if traced.size > 2 {
+    label_of(crossings, forward[1]) < label_of(crossings, backward[1])
+  } else if forward.filter(entry => is_under(joined, entry)).min() is some(underpass) {
+    underpass == joined.under_end(crossing_of(underpass))
+  } else {
+    true  // Two strands that never pass underneath have the same code either way.
+  }
+
+  if is_forward { forward } else { backward }
+}
+
+fn from_lowest(crossings: [Crossing], walk: [End]) -> List<End> {
+  start = walk.find_min_by(entry => label_of(crossings, entry)) else panic("a loop has a strand")
+  walk[start..] + walk[..start]
+}
+
+fn is_under(joined: Wiring, end: End) -> Bool { joined.unders[crossing_of(end)].has(place_of(end)) }
+
+fn label_of(crossings: [Crossing], end: End) -> Label {
+  label_at(crossings, end) else panic("a finished diagram has no blanks")
+}
