@@ -7,6 +7,7 @@ import ./crossing { Crossing }
 import ./form { Form }
 import ./mistakes { Mistakes }
 import ./notebook { Conflict, Name, Notebook }
+import ./numbering
 import ./pd_code
 import ./report { Line }
 import ./storage
@@ -32,6 +33,7 @@ pub type Dialog =
   | browsing(selected: Size)
   | removing(Saved)
   | discarding(Departure)
+  | code(words: Frozen<List<Text>>, top: Size)
 
 pub type App {
   notebook_path: Path,
@@ -198,6 +200,18 @@ pub fn App.paste_code(edit self, pasted: Str) {
   }
 
   @ask_to_leave(:paste(Frozen.of(crossings)))
+}
+
+// A label that's half typed counts toward the code, but stays half typed.
+pub fn App.show_code(edit self) {
+  claim @form == old @form
+
+  var form = copy @form
+  form.enter_typed()
+  rows = numbering.as_in_tables(form.crossings)
+    else return @notice.add("Only a finished diagram has a code.")
+
+  @dialog = :code(Frozen.of(pd_code.words(rows)), 0)
 }
 
 pub fn App.ask_to_leave(edit self, departure: Departure) {

@@ -3,6 +3,7 @@ import extra/term_ui as ui
 import extra/tui { Style }
 import ./app { App, Saved }
 import ./catalog { Entry }
+import ./code_view
 
 const keys = [
   ("0-9", "type a strand's label"),
@@ -15,6 +16,7 @@ const keys = [
   ("x", "remove the crossing"),
   ("z", "undo"),
   ("PgUp PgDn", "scroll the report"),
+  ("c", "show the diagram's PD code"),
   ("s o n", "save, open the notebook, start a new knot"),
   ("q", "quit"),
 ]
@@ -35,6 +37,11 @@ pub fn show(edit app: App) {
     :discarding(departure) => {
       if confirm(edit app, "This diagram isn't saved. Discard it?") { app.leave(departure) }
     }
+    // The code covers this dialog, which is there to keep keys and clicks from the form.
+    :code(words, top) => ui.dialog("code", "", () => {
+      app.dialog = :code(words, code_view.show(words.value, top))
+      if ui.is_pressed(:escape) { app.dialog = none }
+    })
   }
 }
 

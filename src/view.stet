@@ -138,6 +138,7 @@ fn press(edit app: App, key: Key, mods: tui.Mods, is_after_comma: Bool) -> Bool 
     :char('z') => app.undo()
     :escape => app.change_form(form => form.discard_typed())
     :char('?') => app.dialog = :help
+    :char('c') => app.show_code()
     :char('s') => app.ask_for_name()
     :char('o') => app.browse()
     :char('n') => app.ask_to_leave(:start_new)

@@ -12,11 +12,13 @@ pub const down = "\x1b[B"
 pub const right = "\x1b[C"
 pub const left = "\x1b[D"
 pub const page_down = "\x1b[6~"
+pub const page_up = "\x1b[5~"
 pub const home = "\x1b[H"
 pub const end = "\x1b[F"
 pub const delete = "\x1b[3~"
 pub const backspace = "\x7f"
 pub const click_first_row = "\x1b[<0;8;3M\x1b[<0;8;3m"
+pub const wheel_down = "\x1b[<65;8;3M"
 
 pub const trefoil = "1 4 2 5 3 6 4 1 5 2 6 3 "
 pub const kink = "1 1 2 2 "
