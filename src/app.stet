@@ -54,6 +54,8 @@ pub type App {
   pub notice: Text = "",
   // Whether the last key was a comma in the form, in which case a Space does nothing.
   pub is_after_comma: Bool = false,
+  // Text that's waiting for main to send it to the terminal's clipboard.
+  pub to_copy: Text? = none,
 }
   // The marks, the results and the matches are always those of this form and these entries.
   claim identical(@findings, examine(@form.crossings, @entries.value))
@@ -211,7 +213,9 @@ pub fn App.show_code(edit self) {
   rows = numbering.as_in_tables(form.crossings)
     else return @notice.add("Only a finished diagram has a code.")
 
-  @dialog = :code(Frozen.of(pd_code.words(rows)), 0)
+  words = pd_code.words(rows)
+  @to_copy = words.join(" ")
+  @dialog = :code(Frozen.of(words), 0)
 }
 
 pub fn App.ask_to_leave(edit self, departure: Departure) {

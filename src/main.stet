@@ -7,6 +7,7 @@ import json
 import screen_io { ScreenIo }
 import terminal
 import extra/term_ui as ui
+import extra/tui
 import ./app { App }
 import ./view
 
@@ -26,6 +27,9 @@ fn run_on_screen(edit app: App) -> ui.Ending {
   (ending, received) = terminal.full_screen(time_to_stop, screen => with ScreenIo = screen.io() {
     ui.run(edit app, (edit draft, edit provider) => with ui.View = edit provider {
       view.show(edit draft)
+
+      // Unlike `write`, `draw` can't land in the middle of a frame that's still being sent.
+      if draft.to_copy.take() is some(text) { _ = ScreenIo.draw(tui.copy_to_clipboard(text)) }
     })
   })
 

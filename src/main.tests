@@ -60,3 +60,14 @@ test "a file that isn't a notebook is refused and left alone" {
   expect main() == 1 and Log.lines.any(line => line.contains("isn't a notebook"))
   expect Fs.files["notebook.json"] == "shopping list"
 }
+
+test "each c sends the code to the terminal's clipboard once, if there is a code" {
+  run_as_written()
+  Stdin.after(1s, "5 7 c7 5 c\x1b[B\x1b")
+  Stdin.after(2s, "c\x1b")
+  Stdin.after(3s, "qy")
+  expect main() == 0
+  output = Stdout.out.utf8_lossy()
+  expect output.count(tui.copy_to_clipboard("PD[X[1,2,2,1]]")) == 2
+    and output.count("\x1b]52;") == 2
+}
