@@ -4,7 +4,9 @@ import ./crossing { Crossing }
 
 pub type Name = Text where not it.is_empty(), "can't be empty"
 
-pub type Notebook { pub readonly knots: Map<Name, List<Crossing>> = Map() }
+pub type Knots = Map<Name, List<Crossing>>
+
+pub type Notebook { pub readonly knots: Knots = Map() }
 pub Notebook is Json { is_saved = true }
 
 // The notebook has something under this name that the user hasn't agreed to lose.
