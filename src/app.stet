@@ -5,8 +5,9 @@ import unicode
 import ./catalog { Entry }
 import ./crossing { Crossing }
 import ./form { Form }
+import ./knot_table
 import ./mistakes { Mistakes }
-import ./notebook { Conflict, Name, Notebook }
+import ./notebook { Conflict, Knots, Name, Notebook, Tally }
 import ./numbering
 import ./pd_code
 import ./report { Line }
@@ -31,6 +32,7 @@ pub type Dialog =
   | naming(Text)
   | replacing(Saved)
   | browsing(selected: Size)
+  | adding(Frozen<Knots>, selected: Size)
   | removing(Saved)
   | discarding(Departure)
   | code(words: Frozen<List<Text>>, top: Size)
@@ -192,6 +194,37 @@ pub fn App.remove(edit self, entry: Saved) {
 
   @use_notebook(updated)
   @notice = "Removed {entry.name}."
+}
+
+// `selected` is the row of the list to come back to.
+pub fn App.paste_table(edit self, pasted: Str, selected: Size) {
+  @notice.clear()
+  knots = knot_table.parse(pasted) catch bad {
+    @notice = "Not added: {bad.text()}."
+    return
+  }
+
+  if knots.is_empty() { return @notice.add("There's nothing to add.") }
+  @dialog = :adding(Frozen.of(knots), selected)
+}
+
+pub fn App.add_table(edit self, knots: Knots) {
+  claim @form == old @form
+
+  var tally = Tally {}
+  updated = storage.update(@notebook_path, book => tally = book.add_all(knots)) catch e {
+    @notice = match e {
+      io.Error(problem) => "Not added: {problem}"
+      json.Error(problem) => "Not added, since the notebook is damaged: {problem}"
+    }
+
+    return
+  }
+
+  @use_notebook(updated)
+  first_taken = if tally.taken.first() is some(name) { " ({name})" } else { "" }
+  @notice = "Added: {tally.added}. Already there: {tally.already_there}. "
+    + "Taken: {tally.taken.size}{first_taken}."
 }
 
 pub fn App.paste_code(edit self, pasted: Str) {

@@ -1,9 +1,12 @@
 // The questions that are asked over the form, and their keys.
 import extra/term_ui as ui
 import extra/tui { Style }
-import ./app { App, Saved }
+import ./app { App, Dialog, Saved }
 import ./catalog { Entry }
 import ./code_view
+
+// How much of the screen's height the notebook's list takes.
+const list_percent = 70
 
 const keys = [
   ("0-9", "type a strand's label"),
@@ -31,6 +34,10 @@ pub fn show(edit app: App) {
       if confirm(edit app, question) { app.save(entry.name, entry.crossings) }
     }
     :browsing(selected) => browse(edit app, selected)
+    :adding(knots, selected) => {
+      question = "Add this table of {knots.value.size.with_noun("knot", "knots")} to the notebook?"
+      if confirm(edit app, question, then: :browsing(selected)) { app.add_table(knots.value) }
+    }
     :removing(entry) => {
       if confirm(edit app, "Remove {entry.name} from the notebook?") { app.remove(entry) }
     }
@@ -72,7 +79,7 @@ fn ask_for_name(edit app: App, take name: Text) {
 
 fn browse(edit app: App, selected: Size) {
   entries = app.entries
-  ui.dialog("notebook", "Notebook", width: :percent(90), height: :percent(70), () => {
+  ui.dialog("notebook", "Notebook", width: :percent(90), height: :percent(list_percent), () => {
     if entries.value.is_empty() { ui.label("No knots have been saved yet.") }
     row = ui.list("entries", entries.value.size, selected, index => entry_row(entries.value[index]))
     app.dialog = :browsing(row)
@@ -82,9 +89,19 @@ fn browse(edit app: App, selected: Size) {
       if ui.is_pressed(:char('x')) { app.dialog = :removing(chosen) }
     }
 
+    ui.on_event(event => {
+      :paste(text) = event else return false
+      app.paste_table(text, row)
+      true
+    })
+
     if ui.is_pressed(:escape) { app.dialog = none }
     hint("Enter open  x remove  Esc close")
   })
+}
+
+pub fn rows_below_list(screen_rows: Size) -> Int {
+  (screen_rows - screen_rows * list_percent / 100).ceil_div(2)
 }
 
 fn entry_row(entry: Entry) {
@@ -100,13 +117,13 @@ fn entry_row(entry: Entry) {
   })
 }
 
-// Returns true when the user answers yes. Either answer closes the dialog.
-fn confirm(edit app: App, question: Str) -> Bool {
+// Returns true when the user answers yes. Either answer closes the dialog, and opens `then`.
+fn confirm(edit app: App, question: Str, then: Dialog? = none) -> Bool {
   var is_confirmed = false
   ui.dialog("confirm", "Are you sure?", () => {
     ui.text(question)
     is_confirmed = ui.is_pressed(:char('y'))
-    if is_confirmed or ui.is_pressed(:char('n')) or ui.is_pressed(:escape) { app.dialog = none }
+    if is_confirmed or ui.is_pressed(:char('n')) or ui.is_pressed(:escape) { app.dialog = then }
     hint("y yes  n no")
   })
 

@@ -41,3 +41,30 @@ pub fn Notebook.remove(edit self, name: Name, seen: [Crossing]) {
   if @knots.get(name) is some(found) and found != seen { fail Conflict { found } }
   @knots.retain((each, _) => each != name)
 }
+
+// What became of a table's knots. A name is taken if the notebook has other rows under it.
+pub data Tally { added: Size = 0, already_there: Size = 0, taken: List<Name> = [] }
+
+pub fn Notebook.add_all(edit self, offered: Knots) -> Tally {
+  // No entry is changed or removed.
+  claim every name, crossings in old @knots { @knots.get(name) == crossings }
+
+  // Each knot whose name was free is added, and nothing else is.
+  claim every name: Name {
+    (old @knots).has(name) or @knots.get(name) == offered.get(name)
+  }
+
+  var tally = Tally {}
+  for name, crossings in offered {
+    match @knots.get(name) {
+      none => {
+        @knots[name] = crossings
+        tally.added += 1
+      }
+      some(found) if found == crossings => tally.already_there += 1
+      some(_) => tally.taken.push(name)
+    }
+  }
+
+  tally
+}

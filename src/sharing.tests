@@ -2,6 +2,7 @@
 import extra/tui
 import server/scenarios { HostProcess, becomes_true, read_file, start_command }
 import ./main
+import ./window { pasted }
 
 fn screen(window: HostProcess) -> Text {
   var pane = tui.Pane.new(80, 24, 0)
@@ -39,5 +40,22 @@ test "of two saves under one name at the same time, the later one asks" with sce
       both = screen(first) + screen(second)
       both.count("Saved as") == 1 and both.count("Are you sure?") == 1
     })
+  })
+}
+
+test "of two tables that are added at the same time, neither replaces the other's knots"
+    with scenarios {
+  scenarios.run(main.main, autostart: false, () => {
+    (first, second) = (started(), started())
+    first.type_text("o{pasted("one: 1 1 2 2\rboth: 1 1 2 2")}y")
+    second.type_text("o{pasted("two: 1 1 2 2\rboth: 1 2 2 1")}y")
+    expect becomes_true(5s, () => {
+      both = screen(first) + screen(second)
+      both.contains("Added: 2. Already there: 0. Taken: 0.")
+        and both.contains("Added: 1. Already there: 0. Taken: 1 (both).")
+    })
+
+    expect read_file("notebook.json") is some(saved)
+      and [`"one"`, `"two"`, `"both"`].all(name => saved.contains(name))
   })
 }

@@ -18,7 +18,7 @@ fn decode(saved: [u8]) -> Notebook {
 
 // Changes the notebook as it is in the file now, and returns the result. If the file can't be read
 // or the change fails, the file is left as it was.
-pub fn update<E>(path: Path, change: readonly fn(edit Notebook) fails E) -> Notebook {
+pub fn update<E>(path: Path, change: fn(edit Notebook) fails E) -> Notebook {
   var updated = Notebook.new()
   io.update(path, wait: longest_wait, contents => {
     updated = decode(contents else [])

@@ -1,4 +1,5 @@
 import system { FakeDisk }
+import ./knot_table
 import ./notebook { Conflict }
 import ./samples { Twist, closed_braid, diagram }
 
@@ -58,6 +59,16 @@ test "a file that isn't a notebook is left alone" {
   Fs.files[path] = copy text.bytes
   expect save("b", "1 1 2 2") fails json.Error { .. }
   expect Fs.files[path] == text.bytes
+}
+
+test "a power cut while a table is added leaves all of it or none" {
+  save("a", "1 1 2 2")
+  offered = knot_table.parse("a: 1 2 2 1\nb: 1 2 2 1\nc: 1 1 2 2")
+  Disk.power_loss_after = each(0..10)
+  _ = update(path, book => _ = book.add_all(offered)) catch _ { Notebook.new() }
+  Disk.restart(each(0..10))
+  expect names() == ["a", "b", "c"] or names() == ["a"]
+  expect load(path).knots["a"] == diagram("1 1 2 2")
 }
 
 test "a power cut during a save leaves the old notebook or the new one" {

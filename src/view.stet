@@ -45,10 +45,10 @@ pub fn show(edit app: App) {
     form_width = form_view.width(app.form, app.findings.mistakes) + 2  // for the border
     if columns - form_width >= min_report_width {
       ui.row(height: :fill, () => show_panels(edit app, form_width, columns - form_width))
-      show_footer(app.notice, rows - min_panel_height)
+      show_footer(app, rows, min_panel_height)
     } else {
       ui.column(height: :fill, () => show_panels(edit app, columns, columns))
-      show_footer(app.notice, rows - 2 * min_panel_height)
+      show_footer(app, rows, 2 * min_panel_height)
     }
   })
 
@@ -76,11 +76,13 @@ fn show_panels(edit app: App, form_width: Size, report_width: Size) {
   }))
 }
 
-// A notice always gets its first row, and only takes others that the panels can spare.
-fn show_footer(notice: Str, spare_rows: Int) {
-  if notice.is_empty() { return ui.label(key_summary, style: Style { dim: true }) }
-  most_rows = max(spare_rows, 1)
-  ui.column(height: :at_most(most_rows), () => ui.text(notice, style: Style { bold: true }))
+// A notice always gets its first row, and only takes others that the panels can spare and that
+// the notebook's list doesn't cover.
+fn show_footer(app: App, rows: Size, panel_rows: Size) {
+  if app.notice.is_empty() { return ui.label(key_summary, style: Style { dim: true }) }
+  uncovered = if app.dialog is some(:browsing(_)) { dialogs.rows_below_list(rows) } else { rows }
+  most_rows = max(min(rows - panel_rows, uncovered), 1)
+  ui.column(height: :at_most(most_rows), () => ui.text(app.notice, style: Style { bold: true }))
 }
 
 // The panel would cut a long title at its end, so the name is shortened here.

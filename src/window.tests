@@ -103,6 +103,17 @@ pub fn words_on(screen: Str) -> List<Text> {
   screen.replace("│", " ").replace("┃", " ").words().map(word => "{word}")
 }
 
+// Returns the names that the notebook's list shows.
+pub fn Window.listed(self) -> List<Text> {
+  expect @screen.contains("╭ Notebook")
+  @screen.lines().filter_map(line => {
+    cell = try line.split_text("│").first_where(
+      cell => cell.contains(" crossing") and cell.contains(", ") and cell.contains("  ")
+    )
+    "{cell.trim().cut_text("  ").0}"
+  })
+}
+
 // Returns whether the yes-or-no question has this text, wherever its lines wrap.
 pub fn Window.asks(self, text: Str) -> Bool {
   (above, some(below)) = @screen.cut_text("╭ Are you sure?") else return false
