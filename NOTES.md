@@ -54,6 +54,6 @@ The owner has settled these:
 - A table's names are trimmed like any other. A table with only blank lines adds nothing, and nothing is asked.
 - The first taken name is the first in the table's order.
 - The list stays open whether a table is added, refused or declined, and a search that was kept still applies.
-- Each `/` starts an empty search, and each change to the search selects the first name that's listed. Spaces in a search count.
+- Each `/` starts an empty search, and each edit of it selects the first name that's listed. When Esc restores the whole list, the same entry stays selected. Spaces in a search count.
 - Once Enter has kept a search, keys and pastes act on the list again, so Esc closes it.
 - An underpass is written from the first entry to the third, or after `u` from the second to the fourth. A loop of two strands that never passes underneath has the same code in either direction.

@@ -27,12 +27,15 @@ pub data Saved { name: Name, crossings: List<Crossing> }
 // The ways to leave the diagram that's in the form.
 pub type Departure = quit | start_new | open(Saved) | paste(Frozen<List<Crossing>>)
 
+// The notebook's list. `selected` is a row among those that the search leaves.
+pub data Listing { selected: Size = 0, search: Text = "", is_typing: Bool = false }
+
 pub type Dialog =
   | help
   | naming(Text)
   | replacing(Saved)
-  | browsing(selected: Size)
-  | adding(Frozen<Knots>, selected: Size)
+  | browsing(Listing)
+  | adding(Frozen<Knots>, back_to: Listing)
   | removing(Saved)
   | discarding(Departure)
   | code(words: Frozen<List<Text>>, top: Size)
@@ -173,7 +176,7 @@ fn App.read_notebook(edit self) -> Bool {
 
 pub fn App.browse(edit self) {
   @change_form(form => form.enter_typed())
-  if @read_notebook() { @dialog = :browsing(0) }
+  if @read_notebook() { @dialog = :browsing(Listing {}) }
 }
 
 pub fn App.remove(edit self, entry: Saved) {
@@ -196,8 +199,7 @@ pub fn App.remove(edit self, entry: Saved) {
   @notice = "Removed {entry.name}."
 }
 
-// `selected` is the row of the list to come back to.
-pub fn App.paste_table(edit self, pasted: Str, selected: Size) {
+pub fn App.paste_table(edit self, pasted: Str, back_to: Listing) {
   @notice.clear()
   knots = knot_table.parse(pasted) catch bad {
     @notice = "Not added: {bad.text()}."
@@ -205,7 +207,7 @@ pub fn App.paste_table(edit self, pasted: Str, selected: Size) {
   }
 
   if knots.is_empty() { return @notice.add("There's nothing to add.") }
-  @dialog = :adding(Frozen.of(knots), selected)
+  @dialog = :adding(Frozen.of(knots), back_to)
 }
 
 pub fn App.add_table(edit self, knots: Knots) {

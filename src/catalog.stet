@@ -1,4 +1,5 @@
 // The notebook's entries with their results, and the search for possible matches among them.
+import unicode
 import ./crossing { Crossing }
 import ./notebook { Name, Notebook }
 import ./results { Likeness, Outcome, Results }
@@ -25,6 +26,14 @@ pub fn entries(book: Notebook, earlier: [Entry] = []) -> List<Entry> {
       outcome: known.get(crossings) else results.of(crossings),
     })
     .sorted_by(entry => entry.name)
+}
+
+// Returns the positions of the entries whose names contain this text, whatever their case.
+pub fn search(catalog: [Entry], text: Str) -> List<Size> {
+  wanted = unicode.fold_full(text)
+  positions: List<Size> = List.filled_by(catalog.size, position => position)
+  if wanted.is_empty() { return positions }
+  positions.filter(position => unicode.fold_full(catalog[position].name).contains(wanted))
 }
 
 pub data PossibleMatch { name: Name, likeness: Likeness }

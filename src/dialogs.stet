@@ -1,7 +1,7 @@
 // The questions that are asked over the form, and their keys.
 import extra/term_ui as ui
 import extra/tui { Style }
-import ./app { App, Dialog, Saved }
+import ./app { App, Dialog, Listing, Saved }
 import ./catalog { Entry }
 import ./code_view
 
@@ -33,10 +33,10 @@ pub fn show(edit app: App) {
       question = "The notebook has a different diagram named {entry.name}. Replace it?"
       if confirm(edit app, question) { app.save(entry.name, entry.crossings) }
     }
-    :browsing(selected) => browse(edit app, selected)
-    :adding(knots, selected) => {
+    :browsing(listing) => browse(edit app, listing)
+    :adding(knots, listing) => {
       question = "Add this table of {knots.value.size.with_noun("knot", "knots")} to the notebook?"
-      if confirm(edit app, question, then: :browsing(selected)) { app.add_table(knots.value) }
+      if confirm(edit app, question, then: :browsing(listing)) { app.add_table(knots.value) }
     }
     :removing(entry) => {
       if confirm(edit app, "Remove {entry.name} from the notebook?") { app.remove(entry) }
@@ -77,27 +77,71 @@ fn ask_for_name(edit app: App, take name: Text) {
   })
 }
 
-fn browse(edit app: App, selected: Size) {
+fn browse(edit app: App, take listing: Listing) {
   entries = app.entries
   ui.dialog("notebook", "Notebook", width: :percent(90), height: :percent(list_percent), () => {
-    if entries.value.is_empty() { ui.label("No knots have been saved yet.") }
-    row = ui.list("entries", entries.value.size, selected, index => entry_row(entries.value[index]))
-    app.dialog = :browsing(row)
-    if entries.value.get(row) is some(entry) {
-      chosen = Saved { name: entry.name, crossings: entry.crossings }
-      if ui.is_pressed(:enter) { app.ask_to_leave(:open(chosen)) }
-      if ui.is_pressed(:char('x')) { app.dialog = :removing(chosen) }
+    is_entered = search_row(edit listing)
+    found = catalog.search(entries.value, listing.search)
+    if entries.value.is_empty() {
+      ui.label("No knots have been saved yet.")
+    } else if found.is_empty() {
+      ui.label("No name contains that.")
     }
 
+    listing.selected = ui.list(
+      "entries",
+      found.size,
+      listing.selected,
+      takes_focus: not listing.is_typing,
+      index => entry_row(entries.value[found[index]]),
+    )
+    app.dialog = :browsing(listing)
+
+    // The same entry stays selected when the whole list comes back.
+    position = found.get(listing.selected)
+    whole = Listing { selected: position else 0 }
+    if listing.is_typing {
+      if is_entered {
+        app.dialog = :browsing(Listing { ..listing, is_typing: false })
+      }
+
+      if ui.is_pressed(:escape) { app.dialog = :browsing(whole) }
+      return hint("Enter keep these  Esc list all")
+    }
+
+    if position is some(at) { entry_keys(edit app, entries.value[at]) }
+    if ui.is_pressed(:char('/')) { app.dialog = :browsing(Listing { ..whole, is_typing: true }) }
     ui.on_event(event => {
       :paste(text) = event else return false
-      app.paste_table(text, row)
+      app.paste_table(text, listing)
       true
     })
 
     if ui.is_pressed(:escape) { app.dialog = none }
+    hint("/ find a name  Paste add a table")
     hint("Enter open  x remove  Esc close")
   })
+}
+
+// Returns true when Enter ends the typing.
+fn search_row(edit listing: Listing) -> Bool {
+  if not listing.is_typing and listing.search.is_empty() { return false }
+  before = copy listing.search
+  var is_entered = false
+  ui.row(gap: 1, () => {
+    ui.label("Find:", style: Style { bold: true }, width: :fit)
+    if not listing.is_typing { return ui.label(listing.search, width: :fill) }
+    is_entered = ui.text_input("search", edit listing.search, placeholder: "part of a name")
+  })
+
+  if listing.search != before { listing.selected = 0 }
+  is_entered
+}
+
+fn entry_keys(edit app: App, entry: Entry) {
+  chosen = Saved { name: entry.name, crossings: entry.crossings }
+  if ui.is_pressed(:enter) { app.ask_to_leave(:open(chosen)) }
+  if ui.is_pressed(:char('x')) { app.dialog = :removing(chosen) }
 }
 
 pub fn rows_below_list(screen_rows: Size) -> Int {

@@ -1,7 +1,10 @@
-// The notebook's list, and pasting a table into it.
+// The notebook's list: pasting a table into it, and searching it.
 import system { FakeDisk }
 import ./storage
-import ./window { after, entered, escape, in_notebook, kink, knot_table, pasted, path, trefoil }
+import ./window {
+  Columns, Rows, Window, after, backspace, down, end, entered, escape, in_notebook, kink,
+  knot_table, pasted, path, trefoil, up, words_on, page_down,
+}
 
 with Fs, Disk, FileInfo, FileControl = FakeDisk.new()
 
@@ -71,4 +74,79 @@ test "the list doesn't hide the start of a notice in any window" {
   expect window.tells("Added: 0. Already there: 0. Taken: 1")
   window.press(pasted("a: [1,1,2]"))
   expect window.tells(`Not added: line 1 has a bad code at column 10: expected ",".`)
+}
+
+fn with_table(size: (Int, Int) = (80, 24)) -> Window { after("o{pasted_lines(knot_table)}y", size) }
+
+test "/ lists only the names that contain the search, and x removes the one that's selected" {
+  var window = with_table(each((80, 24), (60, 10)))
+  window.press("/x")
+  expect window.listed().is_empty() and not window.asks("Remove")
+  window.press(escape)
+  expect window.listed() == all_three
+
+  window.press("/HOP\r")
+  expect window.listed() == ["p. 12: Hopf"] and window.screen.contains("Find: HOP")
+  window.press("xy")
+  expect storage.load(path).knots.keys() == ["3_1", "4_1"]
+  window.press(escape)
+  window.press("o")
+  expect window.listed() == ["3_1", "4_1"]
+}
+
+test "closing the list forgets the search" {
+  var window = with_table()
+  window.press("/4\r{escape}")
+  expect window.app.dialog is none
+  window.press("o")
+  expect window.listed() == all_three
+}
+
+test "every character goes to the search, typed or pasted" {
+  text = each("xyq/?c 1,", "new: [1,1,2,2]")
+  var window = with_table()
+  window.press("/" + each(text, pasted(text), pasted("{text}\r"), "\t{text}"))
+  expect window.screen.contains("Find: {text} ") and window.screen.contains("No name contains that")
+  window.press("\r\rxy")
+  expect window.listed().is_empty() and storage.load(path).knots.size == 3
+}
+
+test "a search ignores case beyond ASCII, but not spaces" {
+  _ = after("o{pasted_lines(["Éa: {kink}", "Straße 1: {kink}", "ΟΔΟΣ: {kink}"])}y")
+  (search, name) = each(("éA", "Éa"), ("STRASSE", "Straße 1"), ("οδος", "ΟΔΟΣ"), (" ", "Straße 1"))
+  expect after("o/{search}").listed() == [name]
+}
+
+test "a table can be pasted into a shortened list, which stays shortened" {
+  var window = with_table()
+  window.press("/_1\r{pasted_lines(["0_1: {kink}", "kink: {kink}"])}y")
+  expect window.tells("Added: 2.") and window.listed() == ["0_1", "3_1", "4_1"]
+}
+
+test "the same entry stays selected when Esc restores the whole list" {
+  var window = with_table()
+  window.press("/hop{escape}")
+  expect window.highlighted.contains("p. 12: Hopf")
+}
+
+test "whatever is searched for, Enter and x act on the entry that's seen selected" (
+  columns: Columns,
+  rows: Rows,
+  choices: List<u8>,
+) {
+  names = List.filled_by(40, index => "{["a", "B", "ab"][index % 3]}{index}")
+  keys: List<Text> = ["/", "/a", "b", "1", backspace, down, down, up, end, page_down, "/{escape}"]
+  var window = after("o{pasted_lines(names.map(name => "{name}: {kink}"))}y", (columns, rows))
+  for choice in choices.first_items(12) { window.press(keys[choice % keys.size]) }
+  seen = words_on(window.highlighted).first_where(word => names.has(word))
+  if window.screen.contains("Enter keep") { window.press("\r") }
+  expect (seen is none) == window.screen.contains("No name contains that.")
+
+  if each(true, false) {
+    window.press("\r")
+    expect window.app.saved.map(saved => "{saved.name}") == seen
+  } else {
+    window.press("xy")
+    expect storage.load(path).knots.keys() == names.filter(name => name != seen)
+  }
 }

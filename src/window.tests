@@ -37,7 +37,7 @@ pub type Columns = Int where 40 <= it <= 140
 pub type Rows = Int where 10 <= it <= 40
 pub type Digits = Int where 1 <= it <= 19
 
-pub data Window { app: App, session: ui.Session, screen: Text = "" }
+pub data Window { app: App, session: ui.Session, screen: Text = "", highlighted: Text = "" }
 
 pub fn Window.new(size: (Int, Int)) -> Window {
   Window { app: App.new(path), session: ui.Session.new(size) }
@@ -47,6 +47,7 @@ pub fn Window.press(edit self, keys: Str) {
   @session.send_keys(keys)
   frame = @session.render((edit provider) => with ui.View = edit provider { view.show(edit @app) })
   @screen = frame.text()
+  @highlighted = ui.highlighted_text(frame)
 }
 
 pub fn after(keys: Str, size: (Int, Int) = (80, 24)) -> Window {
