@@ -467,3 +467,20 @@ test "a save starts a new notebook once another program has emptied or removed i
   window.press("sb\r")
   expect storage.load(path).knots.keys() == ["b"] and window.app.dialog is none
 }
+
+test "the help explains pasting, searching and the code's numbering" {
+  var window = after("?")
+  for key in ["Paste ", "show the diagram's PD code", "/ in the list", "marks pastes"] {
+    expect window.screen.contains(key)
+  }
+
+  var later_pages = ""
+  for _ in 0..2 {
+    window.press(page_down)
+    later_pages.add(window.screen)
+  }
+
+  for topic in ["A PD code looks like", "Paste a table", "After /", "c renumbers", "clipboard"] {
+    expect later_pages.contains(topic)
+  }
+}
