@@ -24,8 +24,10 @@ const time_to_stop = 5s
 
 // Takes over the terminal, runs the view until it ends, and then puts the terminal back.
 fn run_on_screen(edit app: App) -> ui.Ending {
+  // A paste that arrived in pieces could pass for a shorter table or code.
+  options = ui.Options { max_paste_bytes: Size.largest() }
   (ending, received) = terminal.full_screen(time_to_stop, screen => with ScreenIo = screen.io() {
-    ui.run(edit app, (edit draft, edit provider) => with ui.View = edit provider {
+    ui.run(edit app, options, (edit draft, edit provider) => with ui.View = edit provider {
       view.show(edit draft)
 
       // Unlike `write`, `draw` can't land in the middle of a frame that's still being sent.

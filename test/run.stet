@@ -51,6 +51,8 @@ fn twists(count: Int) -> Text {
   keys
 }
 
+fn pasted(text: Str) -> Text { "\x1b[200~{text}\x1b[201~" }
+
 fn main() {
   session([
     ("1 4 2 5 3 6 4 1 5 2 6 3 ", "Bracket: A^7 - A^3 - A^-5"),
@@ -66,5 +68,17 @@ fn main() {
     ("ny{twists(24)}", "Bracket: -A^70 + A^66"),
     ("ny{twists(300)}", "only computed for up to 24"),
     ("slong\r", "Saved as long."),
+  ])
+
+  // The first paste is longer than the 16 MiB at which term_ui would split it.
+  session([
+    (pasted("1 4 2 5{" ".repeat(17 << 20)}3 6 4 1 5 2 6 3"), "Bracket: A^7 - A^3 - A^-5"),
+    ("c", "PD[X[1,4,2,5], X[3,6,4,1], X[5,2,6,3]]"),
+    ("\x1b", "New knot (not saved)"),
+    ("{pasted(twists(10_000))}y", "Loops: 2 closed"),
+    ("c", "PD code, rows 1 to 22 of"),
+    ("\x1b[F", "]]"),
+    ("\x1b", "New knot (not saved)"),
+    ("ny", "Number the strands"),
   ])
 }
