@@ -51,6 +51,21 @@ fn twists(count: Int) -> Text {
   keys
 }
 
+// Returns the code of a closed braid of 5 strings and 12 crossings, which is a knot. Each bit of
+// `switches` says which strand passes underneath at one of them.
+fn braid_knot(switches: Int) -> Text {
+  var top: List<Int> = [0, 1, 2, 3, 4], rows = List<List<Int>>()
+  for index in 0..12 {
+    (lane, left, right) = (index % 4, 5 + 2 * index, 6 + 2 * index)
+    row: List<Int> = [top[lane], top[lane + 1], right, left]
+    turn = (switches >> index) & 1
+    rows.push(row[turn..] + row[..turn])
+    (top[lane], top[lane + 1]) = (left, right)
+  }
+
+  "{rows.map(row => row.map(label => top.find(label) else label))}"
+}
+
 fn pasted(text: Str) -> Text { "\x1b[200~{text}\x1b[201~" }
 
 fn main() {
@@ -81,4 +96,14 @@ fn main() {
     ("\x1b", "New knot (not saved)"),
     ("ny", "Number the strands"),
   ])
+
+  knots = List.filled_by(3000, index => "12_{index}: {braid_knot(index)}").join("\r")
+  started = Clock.monotonic()
+  session([
+    ("o{pasted(knots)}", "table of 3,000 knots"),
+    ("y", "Added: 3000. Already there: 0. Taken: 0."),
+    ("/_2999", "12_2999"),
+    ("\r\r", "• 12_"),
+  ])
+  if Clock.monotonic() - started >= 5s { panic("adding 3,000 knots took five seconds") }
 }
