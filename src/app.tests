@@ -3,7 +3,8 @@
 import random
 import system { FakeDisk }
 import ./results
-import ./window { Window, delete, down, escape, home, path, up }
+import ./samples { diagram }
+import ./window { Window, delete, down, escape, home, pasted, path, up }
 
 with Fs, Disk, FileInfo, FileControl = FakeDisk.new()
 
@@ -13,9 +14,27 @@ type Book = Map<Text, List<Crossing>>
 type Question =
   | name(Text)
   | replace(Page)
-  | choose(row: Int)
+  | choose(Shortlist)
+  | add(Book, Shortlist)
   | remove(Page)
   | discard(then_open: Page?, then_quit: Bool)
+  | paste_over(List<Crossing>)
+  | code
+
+data Shortlist { row: Int = 0, search: Text = "", is_typing: Bool = false }
+
+// What the keys that are pastes mean. The tables disagree about the name a.
+const code_paste = pasted("[1,2,2,1]")
+const table_pastes: List<Text> = [pasted("a: 1 1 2 2\rY: 1 2 2 1"), pasted("a\t1 2 2 1")]
+
+fn table_in(key: Str) -> Book? {
+  (kink, other_kink) = (diagram("1 1 2 2"), diagram("1 2 2 1"))
+  var book: Book = Map()
+  is_first = (try table_pastes.find_where(paste => paste == key)) == 0
+  book["a"] = if is_first { kink } else { other_kink }
+  if is_first { book["Y"] = other_kink }
+  book
+}
 
 // The notebook's file, whether the disk has room to change it, and whether it can be read just now.
 data Shelf { book: Book = Map(), is_full: Bool = false, is_damaged: Bool = false }
@@ -39,7 +58,9 @@ fn Model.is_unsaved(self) -> Bool {
 fn Model.press(edit self, edit shelf: Shelf, key: Str) {
   previous = replace(edit @last_key, key)
   question = @question else return @press_in_form(shelf, key, previous)
-  is_answer = key == escape or (question is not (:name(_) | :choose(_)) and key is "y" | "n")
+  if question is :choose(list) and list.is_typing { return @search(list, key) }
+  is_answer =
+    key == escape or (question is not (:name(_) | :choose(_) | :code) and key is "y" | "n")
   if is_answer { @question = none }
   match (question, key) {
     (:name(name), "\r") => if not name.is_empty() {
@@ -48,7 +69,13 @@ fn Model.press(edit self, edit shelf: Shelf, key: Str) {
     (:name(_), "\x15") => @question = :name("")
     (:name(name), "a" | "y") => @question = :name(name + key)
     (:replace(page), "y") => @save(edit shelf, page.name, page.crossings)
-    (:choose(row), _) if not is_answer => @choose(shelf, row, key)
+    (:choose(list), _) if not is_answer => @choose(shelf, list, key)
+    (:add(book, list), _) if is_answer => {
+      @question = :choose(list)
+      if key == "y" { @add(edit shelf, book) }
+      @keep_row_in_list()
+    }
+    (:paste_over(crossings), "y") => self = Model { seen: @seen, form: Form.new(crossings) }
     (:remove(page), "y") if not shelf.is_damaged => {
       is_changed = shelf.book.get(page.name) is some(found) and found != page.crossings
       if not is_changed and shelf.is_full and shelf.book.has(page.name) { return }
@@ -67,6 +94,12 @@ fn Model.press_in_form(edit self, shelf: Shelf, key: Str, previous: Str) {
     "z" if @form.typed is not none => return @form.discard_typed()
     "z" => return if @earlier.pop() is some(form) { @form = form }
     "n" | "q" => return @ask_to_leave(shelf, none, key == "q")
+    _ if key == code_paste => return @paste(shelf, diagram("1 2 2 1"))
+    "c" => {
+      var whole = copy @form
+      whole.enter_typed()
+      if results.of(whole.crossings) is not :unfinished { @question = :code }
+    }
     "s" | "o" => @form.enter_typed()
     "," => if @form.typed is not none { @form.next() }
     " " if previous == "," => {}
@@ -83,7 +116,9 @@ fn Model.press_in_form(edit self, shelf: Shelf, key: Str, previous: Str) {
 
   if @form.crossings != before.crossings { @earlier.push(before) }
   if key == "s" and not @form.crossings.is_empty() { @question = :name(@origin?.name else "") }
-  if key == "o" and not shelf.is_damaged { (@seen, @question) = (shelf.book, :choose(0)) }
+  if key == "o" and not shelf.is_damaged {
+    (@seen, @question) = (shelf.book, :choose(Shortlist {}))
+  }
 }
 
 fn Model.save(edit self, edit shelf: Shelf, name: Str, agreed: List<Crossing>?) {
@@ -102,19 +137,70 @@ fn Model.save(edit self, edit shelf: Shelf, name: Str, agreed: List<Crossing>?) 
   @seen = shelf.book
 }
 
-fn Model.choose(edit self, shelf: Shelf, row: Int, key: Str) {
-  name = @seen.keys().sorted().get(row) else return
+fn Model.add(edit self, edit shelf: Shelf, book: Book) {
+  fresh = book.keys().filter(name => not shelf.book.has(name))
+  if shelf.is_damaged or (shelf.is_full and not fresh.is_empty()) { return }
+  for name in fresh { shelf.book[name] = book[name] }
+  @seen = shelf.book
+}
+
+fn Model.names(self, search: Str) -> List<Text> {
+  @seen.keys().sorted().filter(name => name.lower_ascii().contains(search.lower_ascii()))
+}
+
+fn Model.keep_row_in_list(edit self) {
+  some(:choose(list)) = @question else return
+  last = max(@names(list.search).size - 1, 0)
+  @question = :choose(Shortlist { ..list, row: min(list.row, last) })
+}
+
+// Returns the whole list, with the same name selected.
+fn Model.unshortened(self, list: Shortlist) -> Shortlist {
+  name = @names(list.search).get(list.row) else return Shortlist {}
+  Shortlist { row: @names("").find(name) else panic("it's in the whole list") }
+}
+
+fn Model.search(edit self, list: Shortlist, key: Str) {
+  @question = :choose(match key {
+    "\r" => Shortlist { ..list, is_typing: false }
+    _ if key == escape => @unshortened(list)
+    _ if key == down => Shortlist { ..list, row: list.row + 1 }
+    else => Shortlist { search: list.search + key, is_typing: true }
+  })
+
+  @keep_row_in_list()
+}
+
+fn Model.choose(edit self, shelf: Shelf, list: Shortlist, key: Str) {
+  if key == "/" {
+    @question = :choose(Shortlist { ..@unshortened(list), is_typing: true })
+  }
+
+  if table_in(key) is some(book) { @question = :add(book, list) }
+  if key == down { @question = :choose(Shortlist { ..list, row: list.row + 1 }) }
+  @keep_row_in_list()
+  name = @names(list.search).get(list.row) else return
   page = Page { name, crossings: @seen[name] }
-  if key == down { @question = :choose(min(row + 1, @seen.size - 1)) }
   if key == "x" { @question = :remove(page) }
   if key == "\r" { @ask_to_leave(shelf, page, false) }
 }
 
-fn Model.ask_to_leave(edit self, shelf: Shelf, page: Page?, quits: Bool) {
+fn Model.is_at_risk(edit self, shelf: Shelf) -> Bool {
   seems_saved = not @is_unsaved() and not @form.crossings.is_empty()
   if seems_saved and not shelf.is_damaged { @seen = shelf.book }
-  is_at_risk = @is_unsaved() or (seems_saved and shelf.is_damaged)
-  if is_at_risk { @question = :discard(page, quits) } else { @leave(page, quits) }
+  @is_unsaved() or (seems_saved and shelf.is_damaged)
+}
+
+fn Model.ask_to_leave(edit self, shelf: Shelf, page: Page?, quits: Bool) {
+  if @is_at_risk(shelf) { @question = :discard(page, quits) } else { @leave(page, quits) }
+}
+
+fn Model.paste(edit self, shelf: Shelf, crossings: List<Crossing>) {
+  if @is_at_risk(shelf) {
+    @question = :paste_over(crossings)
+  } else {
+    self = Model { seen: @seen, form: Form.new(crossings) }
+  }
 }
 
 fn Model.leave(edit self, page: Page?, quits: Bool) {
@@ -144,13 +230,17 @@ fn check(window: Window, model: Model, shelf: Shelf) {
   if model.has_quit { return }
 
   expect window.app.form == model.form
-  expect window.screen.contains("(not saved)") == model.is_unsaved()
+  expect window.screen.contains("(not saved)") == (model.is_unsaved() and model.question != :code)
   expect match model.question {
     some(:name(_)) => window.screen.contains("Save in the notebook as")
     some(:replace(page)) => window.asks("diagram named {page.name}.")
-    some(:choose(_)) => window.screen.contains("Enter open")
+    some(:choose(list)) => window.screen.contains(
+      if list.is_typing { "Enter keep" } else { "Enter open" }
+    ) and window.listed() == model.names(list.search)
+    some(:add(book, _)) => window.asks("Add this table of {book.size} knot")
+    some(:code) => window.screen.contains("PD[X[")
     some(:remove(page)) => window.asks("Remove {page.name} from")
-    some(:discard(_, _)) => window.asks("Discard it?")
+    some(:discard(_, _) | :paste_over(_)) => window.asks("Discard it?")
     none => window.screen.contains("Crossings")
   }
 
@@ -198,11 +288,29 @@ fn next_keys(model: Model, edit rng: random.Rng) -> List<Text> {
       home,
       delete,
     ]
-    none => ["s", "s", "s", "s", "o", "o", "o", "n", "n", "z", "q"]
+    none => [
+      "s",
+      "s",
+      "s",
+      "s",
+      "o",
+      "o",
+      "o",
+      "n",
+      "n",
+      "z",
+      "q",
+      "c",
+      code_paste,
+      table_pastes[0],
+    ]
     some(:name("")) => ["a", "a", "y", "y", "\r", escape]
     some(:name(_)) => ["\r", "\r", "\r", "\r", "\r", "\x15", "\x15", "a", escape]
+    some(:choose(list)) if list.is_typing => ["A", "y", "x", down, "\r", "\r", escape]
+    some(:choose(_)) if rng.below(3) == 0 => table_pastes + ["/", "/", code_paste]
     some(:choose(_)) => ["\r", "\r", "x", "x", down, down, "y", "q", escape]
-    else => ["y", "y", "y", "y", "n", "n", escape, "\r", "q", "z"]
+    some(:code) => [escape, escape, escape, "x", "n", code_paste]
+    else => ["y", "y", "y", "y", "n", "n", escape, "\r", "q", "z", code_paste]
   }
 
   [keys[rng.below(keys.size)]]
@@ -211,16 +319,16 @@ fn next_keys(model: Model, edit rng: random.Rng) -> List<Text> {
 // Whatever the model says, a diagram goes without a question only if the file has it at that
 // moment.
 fn press_without_loss(edit window: Window, keys: Str) {
-  diagram = window.app.form.crossings
+  before = window.app.form.crossings
   is_leaving = match window.app.dialog {
-    none => keys is "n" | "q"
+    none => keys is "n" | "q" or keys == code_paste
     some(:browsing(_)) => keys == "\r"
     else => false
   }
 
   window.press(keys)
-  if is_leaving and window.app.dialog is none and not diagram.is_empty() {
-    expect storage.load(path).knots.any((_, crossings) => crossings == diagram)
+  if is_leaving and window.app.dialog is none and not before.is_empty() {
+    expect storage.load(path).knots.any((_, crossings) => crossings == before)
   }
 }
 
@@ -237,7 +345,7 @@ test "whatever keys are pressed in two windows, both follow the rules" (seed: u6
   var rng = random.new(seed), shelf = Shelf {}, turn = 0
   var windows = List.filled_by(2, _ => opened(shelf))
   room = Fs.free_bytes
-  for _ in 0..120 {
+  for _ in 0..150 {
     if rng.below(5) == 0 { turn = 1 - turn }
     shelf.is_full = rng.below(10) == 0
     Fs.free_bytes = if shelf.is_full { 0 } else { room }
