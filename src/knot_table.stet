@@ -4,7 +4,7 @@ import ./crossing { Crossing }
 import ./flatness
 import ./notebook { Knots, Name }
 import ./pd_code
-import ./results
+import ./sphere
 import ./wiring { Wiring }
 
 pub type Problem =
@@ -20,11 +20,13 @@ pub data BadLine { number: Int, problem: Problem }
 // Returns the knots in the table's order, or fails at the first line that's wrong.
 pub fn parse(pasted: Str) -> Knots {
   claim if succeeds {
-    every _, crossings in result { results.of(crossings) is not :unfinished }
+    every _, crossings in result { is_finished(crossings) }
   }
 
   var knots: Knots = Map()
   for index, line in pd_code.with_line_feeds(pasted).lines() {
+    invariant every _, crossings in knots { is_finished(crossings) }
+
     if line.is_blank() { continue }
     (name, crossings) = parse_line(line) catch problem {
       fail BadLine { number: index + 1, problem }
@@ -37,7 +39,15 @@ pub fn parse(pasted: Str) -> Knots {
   knots
 }
 
+spec fn is_finished(crossings: [Crossing]) -> Bool {
+  crossings.size > 0
+    and Wiring.of(crossings) returns _
+    and sphere.is_drawing(Wiring.of(crossings).mates)
+}
+
 fn parse_line(line: Str) -> (Name, List<Crossing>) {
+  claim if succeeds { is_finished(result.1) }
+
   (before, after) = if line.has(':') { line.cut_last(':') } else { line.cut('\t') }
   code = after else fail if is_code(line) { Problem.no_name } else { Problem.no_code }
   name = Name.of(unicode.trim(before)) else fail Problem.no_name

@@ -2,14 +2,15 @@
 import arrays
 import ./crossing { Crossing, Label }
 import ./flatness
-import ./results
+import ./sphere
 import ./tracing
 import ./wiring { End, Wiring, crossing_of, label_at, opposite, place_of, turned }
 
 // Returns the same crossings in the same order. The strands are numbered along each loop, and each
 // crossing begins at its incoming under-strand.
 pub fn as_in_tables(crossings: [Crossing]) -> List<[Label; 4]>? {
-  claim (result is none) == (results.of(crossings) is :unfinished)
+  claim (result is not none)
+    == (crossings.size > 0 and sphere.is_drawing(Wiring.of(crossings).mates))
 
   joined = Wiring.of(crossings)
   if not flatness.is_finished(joined) { return none }

@@ -1,5 +1,6 @@
 import arrays
 import ./pd_code
+import ./results
 import ./samples { SketchSize, Twist, closed_braid, diagram, labels_of, recopied, sketch }
 
 fn code_of(crossings: [Crossing]) -> Text {
