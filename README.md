@@ -20,6 +20,33 @@ Press `s` to save it under a name, `o` to open the notebook, `n` for a new knot 
 - The bracket of a plain circle is 1. The normalized bracket is the bracket times (-A^3)^-w, where w adds up the signs of the crossings at which a loop meets itself. It's the same for every drawing. For a knot, it's the Jones polynomial with A^-4 for t.
 - An entry is a possible match if it has the same number of loops, number of colorings and normalized bracket, or those of your knot's mirror image. Different knots can match, so that's never proof.
 
+## PD codes
+**Pasting needs a terminal that marks pastes** (bracketed paste), as most do. In any other, the text acts as keys.
+
+A code is one or more crossings, with or without a comma between them. Each is four labels separated by commas, in `[]`, `()` or `{}`, with an optional `X` before it, and its first and third pass underneath. The whole may be in one more pair of brackets, with an optional `PD` before that. Bare labels are a code too, if they come in fours. So these are all the trefoil:
+
+    PD[X[1,4,2,5], X[3,6,4,1], X[5,2,6,3]]
+    {{1, 4, 2, 5}, {3, 6, 4, 1}, {5, 2, 6, 3}}
+    (1,4,2,5) (3,6,4,1) (5,2,6,3)
+    1 4 2 5 3 6 4 1 5 2 6 3
+
+**Paste a code in the form** to start a new, unnamed knot with its rows. It needn't be finished or flat. You're asked about unsaved work, as at `n`. Any other paste changes nothing, and a notice says where it went wrong.
+
+**Paste a table in the notebook's list** (`o`) to add it. Each line that isn't blank is a name and a finished diagram's code. The name ends at the line's last colon, or else its first tab.
+
+    3_1: [[1,5,2,4],[3,1,4,6],[5,3,6,2]]
+    p. 12: Hopf: X[4,1,3,2], X[2,3,1,4]
+
+If a line is wrong or repeats an earlier line's name, nothing is added, and you're told which and why. Otherwise you're asked, and the entries are saved together. A name that's in the notebook keeps its diagram, and counts as "already there" if the rows are the same, or else as "taken".
+
+**Press `/` in the list** to see only the names that contain what you type or paste, whatever their case. Enter keeps the shorter list, and Esc restores the whole. Closing the list forgets the search.
+
+**Press `c`** to see a finished diagram's code, until Esc. The arrows, PgUp, PgDn, Home, End and the wheel scroll it. It also goes to the clipboard, if the terminal allows that (OSC 52), though many drop a code of more than about 75 KB. To select it with the mouse, most terminals need Shift held. Your form keeps its labels, but other tools read directions from them, so the code is renumbered as in the tables:
+
+- Loops are taken in order of their lowest label, and strands are numbered along them from 1.
+- Each loop starts at its lowest label, and heads for the lower of that strand's two neighbors. A loop of two strands heads the way that its first underpass in the form is written.
+- Crossings keep their order. Each begins at its incoming under-strand, and goes counterclockwise.
+
 ## Keeping your work
 - **Save before you close the terminal.** Closing it may lose unsaved work, since no drafts are kept.
 - If another program empties or removes the notebook, the next save starts a new one. It doesn't offer to restore the old entries.
@@ -38,6 +65,9 @@ Each proof is about calculations that return an answer.
 - The report is never stale: after every command, it's the one for the diagram in the form and the entries as they were last read. Putting the findings into words, drawing them, and when the notebook is read again are only tested.
 - Every command that changes the diagram starts a new revision of it. That the report then goes back to its top is only tested.
 - Putting a knot in the notebook, or removing one, changes no other entry. It's refused exactly when it would lose a diagram other than the one that it was told it could. Asking you about that, and writing the file, are only tested.
+- Adding a table to the notebook changes or removes no entry. It adds each knot whose name is free, and nothing else. Asking you, the three counts and writing the file are only tested.
+- A table is accepted only if each diagram that's read from it is finished. Reading its names and codes, and that a good table is accepted, are only tested.
+- A diagram has a code exactly when it's finished. What the code says is only tested.
 
 ## What's only tested
 Random diagrams are closed braids, and sketches that can be any flat diagram.
@@ -46,12 +76,17 @@ Random diagrams are closed braids, and sketches that can be any flat diagram.
 - The traced loops and regions, and which entries and crossings are marked. Each `?` hint is tried by following it, on sketches with up to three slips.
 - The normalized bracket agrees with the knot tables, and with the formula for a torus knot of 24 crossings. A match survives Reidemeister moves, and the results survive copying a sketch in another order.
 - As a check on the proofs' definitions, the bracket and the colorings agree with the knot tables, and with slow models on sketches of up to 24 crossings. The loops and colorings are those that the polynomial implies.
-- Two windows press random keys, which edit, undo, save, open, remove, start anew and quit, on a disk that's sometimes full, with a file that's sometimes cut short or loses its entries. After each key, the file, the form, the questions and the possible matches agree with a model. So no other entry is lost, unsaved work goes only after `y`, and a match is never shown as proof.
+- Two windows press random keys, which edit, undo, save, open, remove, paste codes and tables, search, show the code, start anew and quit, on a disk that's sometimes full, with a file that's sometimes cut short or loses its entries. After each key, the file, the form, the questions and the possible matches agree with a model. So no other entry is lost, unsaved work goes only after `y`, and a match is never shown as proof.
 - The whole report can be read in any window of at least 40 columns and 10 rows, however long the labels are.
 - So can the cell at the cursor and "(not saved)", after random keys and resizes, with long names and notices. A label that's shortened, in the table or the picture, ends in "…".
-- The report is at its top after a change, an undo, `n` or opening an entry, and other keys leave it where it was paged to.
+- The report is at its top after a change, an undo, `n`, pasting a code or opening an entry, and other keys leave it where it was paged to.
 - Labels that are ended by commas give the same form as those that are ended by Space.
-- The notebook survives a power cut, a full disk and two copies of the program saving at once.
+- A code is read back as its rows with any brackets and spacing, and is refused without one of its brackets or labels.
+- The code that `c` gives follows the numbering rules, by a slow model. Pasted, it yields the diagram's results and then the same code again. That's tried on braids, and on sketches of up to 48 crossings.
+- All of a code can be read in any window of at least 40 columns and 10 rows, with nothing else on its rows and no crossing split.
+- After any search, Enter and `x` act on the entry that's seen selected.
+- The notebook survives a power cut, a full disk and two copies of the program saving or adding tables at once. A table is added whole or not at all.
+- The built program adds 3,000 knots of 12 crossings in under five seconds.
 
 Outside the bracket, overflow is checked at run time, so the count of colorings or a power can't wrap around.
 
@@ -63,6 +98,7 @@ Outside the bracket, overflow is checked at run time, so the count of colorings 
 | polynomial, bracket, colorings, results | The results |
 | sphere, kauffman, coloring_rules | The definitions that the claims compare with. Read these to judge the proofs |
 | euler, skein, sums, elimination, renumbering | Proofs alone: of flatness, the bracket (two), the colorings, and that labels don't matter |
-| notebook, storage, catalog | The notebook, its file, and the search for matches |
+| pd_code, knot_table, numbering | Codes and tables as text, and the tables' way of numbering strands |
+| notebook, storage, catalog | The notebook, its file, and the searches for names and matches |
 | form, app, report | The state of the interface, and its wording |
-| view, form_view, dialogs, main | The screen and the keys |
+| view, form_view, code_view, dialogs, main | The screen and the keys |
