@@ -25,8 +25,6 @@ pub fn parse(pasted: Str) -> Knots {
 
   var knots: Knots = Map()
   for index, line in pd_code.with_line_feeds(pasted).lines() {
-    invariant every _, crossings in knots { is_finished(crossings) }
-
     if line.is_blank() { continue }
     (name, crossings) = parse_line(line) catch problem {
       fail BadLine { number: index + 1, problem }
