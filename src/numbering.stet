@@ -1,5 +1,4 @@
 // Numbers a diagram's strands as the knot tables do, since other tools read directions from labels.
-import arrays
 import ./crossing { Crossing, Label }
 import ./flatness
 import ./sphere
@@ -26,9 +25,10 @@ pub fn as_in_tables(crossings: [Crossing]) -> List<[Label; 4]>? {
     if is_under(joined, entry) { incoming[crossing_of(entry)] = entry }
   }
 
-  incoming
-    .map(end => [end, turned(end), opposite(end), turned(opposite(end))])
-    .map(ends => arrays.map(ends, end => numbers[end]))
+  incoming.map(end => {
+    far = opposite(end)
+    [numbers[end], numbers[turned(end)], numbers[far], numbers[turned(far)]]
+  })
 }
 
 // A walk has the end at which each strand of a loop goes into a crossing. This returns the one that

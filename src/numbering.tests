@@ -1,4 +1,3 @@
-import arrays
 import ./pd_code
 import ./results
 import ./samples { SketchSize, Twist, closed_braid, diagram, labels_of, recopied, sketch }
@@ -79,7 +78,8 @@ fn by_hand(crossings: [Crossing]) -> List<[Int; 4]> {
 
   underpasses.map(((row, column)) => {
     first = if entries.has((row, column)) { column } else { column + 2 }
-    arrays.map([0, 1, 2, 3], turn => numbers[rows[row][(first + turn) % 4]])
+    [a, b, c, d] = (rows[row][first..] + rows[row][..first]) else panic("a row has four labels")
+    [numbers[a], numbers[b], numbers[c], numbers[d]]
   })
 }
 
