@@ -106,28 +106,32 @@ pub fn words_on(screen: Str) -> List<Text> {
 
 // Returns the names that the notebook's list shows.
 pub fn Window.listed(self) -> List<Text> {
-  expect @screen.contains("╭ Notebook")
-  @screen.lines().filter_map(line => {
-    cell = try line.split_text("│").first_where(
-      cell => cell.contains(" crossing") and cell.contains(", ") and cell.contains("  ")
-    )
-    "{cell.trim().cut_text("  ").0}"
-  })
+  rows = @dialog_rows("Notebook") else panic("the list isn't open")
+  rows.filter(row => row.contains(" crossing")).map(row => "{row.trim().cut_text("  ").0}")
 }
 
 // Returns whether the yes-or-no question has this text, wherever its lines wrap.
 pub fn Window.asks(self, text: Str) -> Bool {
-  (above, some(below)) = @screen.cut_text("╭ Are you sure?") else return false
+  rows = @dialog_rows("Are you sure?") else return false
+  rows.join(" ").words().list().join(" ").contains(text)
+}
+
+// Returns the rows inside the dialog that has this title.
+fn Window.dialog_rows(self, title: Str) -> List<Text>? {
+  (above, some(below)) = @screen.cut_text("╭ {title}") else return none
   border = (above.cut_last('\n').1 else above).char_count()
-  var question = ""
+  var rows = List<Text>()
   for line in below.lines()[1..] {
     cells = line.char_list()
     if cells[border] != '│' { break }
+    var row = ""
     for cell in cells[border + 1..] {
       if cell == '│' { break }
-      question.push_char(cell)
+      row.push_char(cell)
     }
+
+    rows.push(row)
   }
 
-  question.words().list().join(" ").contains(text)
+  rows
 }
