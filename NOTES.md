@@ -1,8 +1,8 @@
 # Notes
 
 ## Open questions about the spec
-- Should the list stay open after an entry is removed? It closes, as it always has, and so the search is forgotten. But the ticket's case 6 says to close the list after `x` and `y`.
-- Should `c` enter a half-typed label, as `s` does? The diagram mustn't change, so the label stays half typed, but the code is that of the diagram with it.
+- Do you want a writhe and a Jones polynomial for links where they'd depend on the numbering? `c` directs loops by their labels, so `6 1 7 2 8 3 5 4 2 5 3 6 4 7 1 8` has the writhe -4, and 4 once you swap the labels 2 and 4. That would break rule 3 and SPEC.md, so on just such diagrams the report gives neither line, and says why. To have them, you'd need to exempt these two lines from rule 3, or have a way to enter directions.
+- Is rule 15 only for knots, and not for links? It's taken that way. `c` directs a loop of two strands by how its row is written, so the Hopf link has the writhe -2 as `4 1 3 2 2 3 1 4`, and 2 as `4 1 3 2 1 4 2 3`, each with its own Jones polynomial. No renumbering changes those, so they're given.
 
 The owner has settled these:
 - "Small" means 24 crossings or fewer. A larger diagram is still traced, checked and saved, but has no results.
@@ -11,6 +11,7 @@ The owner has settled these:
 - Closing the terminal may lose unsaved work. No drafts go in the notebook.
 - If another program empties or removes the notebook, the next save starts a new one, with no offer to restore.
 - The program asks before discarding a saved diagram whose entry has since been changed or removed.
+- `c` leaves a half-typed label as it is, though the code is that of the diagram with it.
 
 ## Rules that must always hold
 1. A diagram is called finished only if it uses every strand label exactly twice and can be drawn on a sphere.
@@ -26,6 +27,8 @@ The owner has settled these:
 11. A shortened label never looks like a whole one.
 12. Pasting the code that `c` gives always yields my diagram's results, and then the same code again.
 13. Pasting a table never changes or removes an entry in my notebook.
+14. A Jones polynomial is always exactly the one that its writhe and my bracket give.
+15. Every drawing of a knot has the same Jones polynomial, and its mirror image has that one with t^-1 for t.
 
 ## Other rules
 - A label is any whole number from 0 to 2^63 - 1, and labels needn't be consecutive.
@@ -54,6 +57,8 @@ The owner has settled these:
 - A table's names are trimmed like any other. A table with only blank lines adds nothing, and nothing is asked.
 - The first taken name is the first in the table's order.
 - The list stays open whether a table is added, refused or declined, and a search that was kept still applies.
+- The list stays open after `x`, whatever the answer and whether or not the removal succeeds, and keeps its search. The selection stays on its entry, even if another copy's changes have moved that. If the entry has gone, it stays on the same row, or else the last.
 - Each `/` starts an empty search, and each edit of it selects the first name that's listed. When Esc restores the whole list, the same entry stays selected. Spaces in a search count.
 - Once Enter has kept a search, keys and pastes act on the list again, so Esc closes it.
 - An underpass is written from the first entry to the third, or after `u` from the second to the fourth. A loop of two strands that never passes underneath has the same code in either direction.
+- The writhe and the Jones polynomial are given together or not at all. A diagram that has results lacks them only if some renumbering would change its writhe.
