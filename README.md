@@ -39,7 +39,7 @@ A code is one or more crossings, with or without a comma between them. Each is f
 
 If a line is wrong or repeats an earlier line's name, nothing is added, and you're told which and why. Otherwise you're asked, and the entries are saved together. A name that's in the notebook keeps its diagram, and counts as "already there" if the rows are the same, or else as "taken".
 
-**Press `/` in the list** to see only the names that contain what you type or paste, whatever their case. Enter keeps the shorter list, and Esc restores the whole. Closing the list forgets the search.
+**Press `/` in the list** to see only the names that contain what you type or paste, whatever their case. Enter keeps the shorter list, and Esc restores the whole. Closing the list forgets the search. It stays open when you remove an entry with `x`.
 
 **Press `c`** to see a finished diagram's code, until Esc. The arrows, PgUp, PgDn, Home, End and the wheel scroll it. It also goes to the clipboard, if the terminal allows that (OSC 52), though many drop a code of more than about 75 KB. To select it with the mouse, most terminals need Shift held. Your form keeps its labels, but other tools read directions from them, so the code is renumbered as in the tables:
 
@@ -84,7 +84,7 @@ Random diagrams are closed braids, and sketches that can be any flat diagram.
 - A code is read back as its rows with any brackets and spacing, and is refused without one of its brackets or labels.
 - The code that `c` gives follows the numbering rules, by a slow model. Pasted, it yields the diagram's results and then the same code again. That's tried on braids, and on sketches of up to 48 crossings.
 - All of a code can be read in any window of at least 40 columns and 10 rows, with nothing else on its rows and no crossing split.
-- After any search, Enter and `x` act on the entry that's seen selected.
+- After any search, Enter and `x` act on the entry that's seen selected. After `x`, the list keeps its search and its selection, even if the removal fails or another window has changed the notebook.
 - The notebook survives a power cut, a full disk and two copies of the program saving or adding tables at once. A table is added whole or not at all.
 - The built program adds 3,000 knots of 12 crossings in under five seconds.
 

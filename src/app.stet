@@ -30,13 +30,20 @@ pub type Departure = quit | start_new | open(Saved) | paste(Frozen<List<Crossing
 // The notebook's list. `selected` is a row among those that the search leaves.
 pub data Listing { selected: Size = 0, search: Text = "", is_typing: Bool = false }
 
+// Selects the entry with this name, or if that has gone, the same row, or else the last.
+pub fn Listing.reselect(edit self, entries: [Entry], name: Str) {
+  rows = catalog.search(entries, @search)
+  @selected = rows.find_where(position => entries[position].name == name)
+    else min(@selected, max(rows.size - 1, 0))
+}
+
 pub type Dialog =
   | help
   | naming(Text)
   | replacing(Saved)
   | browsing(Listing)
   | adding(Frozen<Knots>, back_to: Listing)
-  | removing(Saved)
+  | removing(Saved, back_to: Listing)
   | discarding(Departure)
   | code(words: Frozen<List<Text>>, top: Size)
 

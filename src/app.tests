@@ -16,7 +16,7 @@ type Question =
   | replace(Page)
   | choose(Shortlist)
   | add(Book, Shortlist)
-  | remove(Page)
+  | remove(Page, Shortlist)
   | discard(then_open: Page?, then_quit: Bool)
   | paste_over(List<Crossing>)
   | code
@@ -76,11 +76,11 @@ fn Model.press(edit self, edit shelf: Shelf, key: Str) {
       @keep_row_in_list()
     }
     (:paste_over(crossings), "y") => self = Model { seen: @seen, form: Form.new(crossings) }
-    (:remove(page), "y") if not shelf.is_damaged => {
-      is_changed = shelf.book.get(page.name) is some(found) and found != page.crossings
-      if not is_changed and shelf.is_full and shelf.book.has(page.name) { return }
-      if not is_changed { _ = shelf.book.swap_remove(page.name) }
-      @seen = shelf.book
+    (:remove(page, list), _) if is_answer => {
+      if key == "y" { @remove(edit shelf, page) }
+      row = @names(list.search).find(page.name) else list.row
+      @question = :choose(Shortlist { ..list, row })
+      @keep_row_in_list()
     }
     (:discard(page, quits), "y") => @leave(page, quits)
     else => {}
@@ -144,6 +144,14 @@ fn Model.add(edit self, edit shelf: Shelf, book: Book) {
   @seen = shelf.book
 }
 
+fn Model.remove(edit self, edit shelf: Shelf, page: Page) {
+  if shelf.is_damaged { return }
+  is_changed = shelf.book.get(page.name) is some(found) and found != page.crossings
+  if not is_changed and shelf.is_full and shelf.book.has(page.name) { return }
+  if not is_changed { _ = shelf.book.swap_remove(page.name) }
+  @seen = shelf.book
+}
+
 fn Model.names(self, search: Str) -> List<Text> {
   @seen.keys().sorted().filter(name => name.lower_ascii().contains(search.lower_ascii()))
 }
@@ -181,7 +189,7 @@ fn Model.choose(edit self, shelf: Shelf, list: Shortlist, key: Str) {
   @keep_row_in_list()
   name = @names(list.search).get(list.row) else return
   page = Page { name, crossings: @seen[name] }
-  if key == "x" { @question = :remove(page) }
+  if key == "x" { @question = :remove(page, list) }
   if key == "\r" { @ask_to_leave(shelf, page, false) }
 }
 
@@ -234,12 +242,15 @@ fn check(window: Window, model: Model, shelf: Shelf) {
   expect match model.question {
     some(:name(_)) => window.screen.contains("Save in the notebook as")
     some(:replace(page)) => window.asks("diagram named {page.name}.")
-    some(:choose(list)) => window.screen.contains(
-      if list.is_typing { "Enter keep" } else { "Enter open" }
-    ) and window.listed() == model.names(list.search)
+    some(:choose(list)) => {
+      names = model.names(list.search)
+      window.screen.contains(if list.is_typing { "Enter keep" } else { "Enter open" })
+        and window.listed() == names
+        and window.selected() == names.get(list.row)
+    }
     some(:add(book, _)) => window.asks("Add this table of {book.size} knot")
     some(:code) => window.screen.contains("PD[X[")
-    some(:remove(page)) => window.asks("Remove {page.name} from")
+    some(:remove(page, _)) => window.asks("Remove {page.name} from")
     some(:discard(_, _) | :paste_over(_)) => window.asks("Discard it?")
     none => window.screen.contains("Crossings")
   }

@@ -51,9 +51,7 @@ pub fn show(edit app: App) {
       question = "Add this table of {knots.value.size.with_noun("knot", "knots")} to the notebook?"
       if confirm(edit app, question, then: :browsing(listing)) { app.add_table(knots.value) }
     }
-    :removing(entry) => {
-      if confirm(edit app, "Remove {entry.name} from the notebook?") { app.remove(entry) }
-    }
+    :removing(entry, listing) => ask_to_remove(edit app, entry, listing)
     :discarding(departure) => {
       if confirm(edit app, "This diagram isn't saved. Discard it?") { app.leave(departure) }
     }
@@ -117,7 +115,7 @@ fn browse(edit app: App, take listing: Listing) {
       return hint("Enter keep these  Esc list all")
     }
 
-    if position is some(at) { entry_keys(edit app, entries.value[at]) }
+    if position is some(at) { entry_keys(edit app, entries.value[at], listing) }
     if ui.is_pressed(:char('/')) { app.dialog = :browsing(Listing { ..whole, is_typing: true }) }
     ui.on_event(event => {
       :paste(text) = event else return false
@@ -146,10 +144,20 @@ fn search_row(edit listing: Listing) -> Bool {
   is_entered
 }
 
-fn entry_keys(edit app: App, entry: Entry) {
+fn entry_keys(edit app: App, entry: Entry, listing: Listing) {
   chosen = Saved { name: entry.name, crossings: entry.crossings }
   if ui.is_pressed(:enter) { app.ask_to_leave(:open(chosen)) }
-  if ui.is_pressed(:char('x')) { app.dialog = :removing(chosen) }
+  if ui.is_pressed(:char('x')) { app.dialog = :removing(chosen, listing) }
+}
+
+fn ask_to_remove(edit app: App, entry: Saved, take listing: Listing) {
+  question = "Remove {entry.name} from the notebook?"
+  if not confirm(edit app, question, then: :browsing(listing)) { return }
+  app.remove(entry)
+
+  // That reads the notebook again, in which another copy of the program may have moved the rows.
+  listing.reselect(app.entries.value, entry.name)
+  app.dialog = :browsing(listing)
 }
 
 pub fn rows_below_list(screen_rows: Size) -> Int {

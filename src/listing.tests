@@ -1,4 +1,4 @@
-// The notebook's list: pasting a table into it, and searching it.
+// The notebook's list: pasting a table into it, searching it, and removing from it.
 import system { FakeDisk }
 import ./storage
 import ./window {
@@ -149,4 +149,64 @@ test "whatever is searched for, Enter and x act on the entry that's seen selecte
     window.press("xy")
     expect storage.load(path).knots.keys() == names.filter(name => name != seen)
   }
+}
+
+// The list of a1, a2, a3 and b, which is searched for a, with a2 selected.
+fn with_a2_selected(size: (Int, Int) = (80, 24)) -> Window {
+  saves = ["a1", "a2", "a3", "b"].map(name => "{kink}s{name}\rn").join("")
+  after("{saves}o/a\r{down}", size)
+}
+
+test "the list stays open after x, with its search, and the selection stays near" {
+  var window = with_a2_selected()
+  window.press("x" + each("n", escape))
+  expect window.listed() == ["a1", "a2", "a3"] and window.selected() == "a2"
+
+  window.press("xy")
+  expect window.listed() == ["a1", "a3"] and window.selected() == "a3"
+  expect window.tells("Removed a2.")
+
+  window.press("xy")
+  expect window.listed() == ["a1"] and window.selected() == "a1"
+  expect storage.load(path).knots.keys() == ["a1", "b"]
+}
+
+test "x removes nothing that the search hides, once the list is empty" {
+  var window = with_a2_selected(each((80, 24), (40, 10)))
+  window.press("xy".repeat(5))
+  expect window.screen.contains("No name contains that.")
+  expect storage.load(path).knots.keys() == ["b"]
+}
+
+test "the list stays as it was if the removal fails" {
+  var window = with_a2_selected()
+  if each(true, false) { Fs.free_bytes = 0 } else { Fs.files[path].truncate(20) }
+  window.press("xy")
+  expect window.tells("Not removed")
+  expect window.listed() == ["a1", "a2", "a3"] and window.selected() == "a2"
+}
+
+test "the selection follows an entry that another window has changed and moved" {
+  var window = with_a2_selected()
+  _ = after("{trefoil}sa0\rs\x15a2\ry")
+  window.press("xy")
+  expect window.tells("Not removed, since a2 has just been changed.")
+  expect window.listed() == ["a0", "a1", "a2", "a3"] and window.selected() == "a2"
+}
+
+test "the selection keeps its row if the entry has gone, whatever another window has added" {
+  var window = with_a2_selected()
+  _ = after("{trefoil}sa0\r")
+  window.press("xy")
+  expect window.listed() == ["a0", "a1", "a3"] and window.selected() == "a1"
+}
+
+test "a selection that's far down the list is still in view after x" {
+  names = List.filled_by(60, index => "k{index.zero_pad(2)}")
+  table_paste = pasted_lines(names.map(name => "{name}: {kink}"))
+  var window = after("o{table_paste}y{down.repeat(40)}", each((80, 24), (40, 10)))
+  window.press("xn")
+  expect window.selected() == "k40"
+  window.press("xy")
+  expect window.selected() == "k41" and window.tells("Removed k40.")
 }

@@ -195,7 +195,7 @@ test "an entry that another window has changed isn't replaced without a question
 test "a diagram that turns out to have been replaced is no longer saved, or a match" {
   var first = after("{kink}sa\ro")
   _ = after("{trefoil}sa\ry")
-  for keys in each(["x", "y"], [escape, "s\rn"]) { first.press(keys) }
+  for keys in each(["xy", escape], [escape, "s\rn"]) { first.press(keys) }
   expect in_notebook("a") == entered(trefoil) and first.reports("Possible matches: 0")
   first.press("q")
   expect first.screen.contains("Discard it?") and not first.session.has_quit()
@@ -250,9 +250,9 @@ test "a saved diagram isn't dropped without a question once its notebook is cut 
 }
 
 test "an entry is removed after y, and is then no longer a match or saved" {
-  var window = after("{kink}sa\roxn")
+  var window = after("{kink}sa\roxn{escape}")
   expect in_notebook("a") is not none and window.reports("Possible matches: 1")
-  window.press("oxy")
+  window.press("oxy{escape}")
   expect in_notebook("a") is none and window.reports("Possible matches: 0")
   expect window.app.has_unsaved_work()
 }

@@ -110,6 +110,11 @@ pub fn Window.listed(self) -> List<Text> {
   rows.filter(row => row.contains(" crossing")).map(row => "{row.trim().cut_text("  ").0}")
 }
 
+// Returns the name that's seen selected in the notebook's list.
+pub fn Window.selected(self) -> Text? {
+  @listed().first_where(name => @highlighted.lines().any(row => row.trim().starts_with("{name}  ")))
+}
+
 // Returns whether the yes-or-no question has this text, wherever its lines wrap.
 pub fn Window.asks(self, text: Str) -> Bool {
   rows = @dialog_rows("Are you sure?") else return false
