@@ -34,17 +34,26 @@ pub fn as_in_tables(crossings: [Crossing]) -> List<[Label; 4]>? {
 // A walk has the end at which each strand of a loop goes into a crossing. This returns the one that
 // starts at the loop's lowest label and heads the right way.
 fn directed(crossings: [Crossing], joined: Wiring, traced: [End]) -> List<End> {
+  if fixed_walk(joined, traced) is some(walk) { return from_lowest(crossings, walk) }
   forward = from_lowest(crossings, traced)
-  backward = from_lowest(crossings, traced.reversed().map(entry => joined.mates[entry]))
-  is_forward = if traced.size > 2 {
-    label_of(crossings, forward[1]) < label_of(crossings, backward[1])
-  } else if forward.filter(entry => is_under(joined, entry)).min() is some(underpass) {
-    underpass == joined.under_end(crossing_of(underpass))
-  } else {
-    true  // Two strands that never pass underneath have the same code either way.
-  }
-
+  backward = from_lowest(crossings, turned_back(joined, traced))
+  is_forward = label_of(crossings, forward[1]) < label_of(crossings, backward[1])
   if is_forward { forward } else { backward }
+}
+
+// A loop of two strands heads the way that its first underpass is written. Any other has no fixed
+// direction, since that's up to its labels.
+pub fn fixed_walk(joined: Wiring, traced: [End]) -> List<End>? {
+  if traced.size > 2 { return none }
+
+  // Two strands that never pass underneath have the same code either way.
+  underpass = traced.filter(entry => is_under(joined, entry)).min() else return copy traced
+  is_forward = underpass == joined.under_end(crossing_of(underpass))
+  if is_forward { copy traced } else { turned_back(joined, traced) }
+}
+
+fn turned_back(joined: Wiring, walk: [End]) -> List<End> {
+  walk.reversed().map(entry => joined.mates[entry])
 }
 
 fn from_lowest(crossings: [Crossing], walk: [End]) -> List<End> {

@@ -18,6 +18,7 @@ pub fn diagram(code: Str) -> List<Crossing> {
 pub const left_trefoil = "1 4 2 5, 3 6 4 1, 5 2 6 3"
 pub const figure_eight = "4 2 5 1, 8 6 1 5, 6 3 7 4, 2 7 3 8"
 pub const hopf_link = "4 1 3 2, 2 3 1 4"
+pub const solomons_link = "6 1 7 2, 8 3 5 4, 2 5 3 6, 4 7 1 8"
 pub const borromean_rings = "6 1 7 2, 12 8 9 7, 4 12 1 11, 10 5 11 6, 8 4 5 3, 2 9 3 10"
 
 // A braid has five strings, and a twist crosses the one in `lane` with the next.
