@@ -1,3 +1,4 @@
+import ./jones
 import ./pd_code
 import ./results
 import ./samples { SketchSize, Twist, closed_braid, diagram, labels_of, recopied, sketch }
@@ -88,6 +89,10 @@ fn check(crossings: [Crossing]) {
   pasted = pd_code.parse(code)
   expect pasted.map(crossing => labels_of(crossing)) == by_hand(crossings)
   expect results.of(pasted) == results.of(crossings)
+  if results.of(crossings) is :known(known) {
+    expect jones.of(pasted, known) == jones.of(crossings, known)
+  }
+
   expect code_of(pasted) == code
 }
 

@@ -75,7 +75,10 @@ pub fn Polynomial.mirrored(self) -> Polynomial {
 }
 
 // Returns the terms as they're written, the highest power first, as in "A^7", "- 2A" and "+ 1".
-pub fn Polynomial.written_terms(self) -> List<Text> {
+pub fn Polynomial.written_terms(self) -> List<Text> { @written_with(power => raised("A", power)) }
+
+// `variable` writes a power of A that isn't 0.
+fn Polynomial.written_with(self, variable: fn(Int) -> Text) -> List<Text> {
   if @terms.is_empty() { return ["0"] }
   var written = List<Text>()
   for power in @terms.keys().sorted().reversed() {
@@ -88,14 +91,27 @@ pub fn Polynomial.written_terms(self) -> List<Text> {
     }
 
     number = if coefficient.abs() == 1 and power != 0 { "" } else { "{coefficient.abs()}" }
-    variable = if power == 0 { "" } else if power == 1 { "A" } else { "A^{power}" }
-    written.push("{sign}{number}{variable}")
+    written.push(sign + number + if power == 0 { "" } else { variable(power) })
   }
 
   written
 }
 
 pub fn Polynomial.text(self) -> Text { @written_terms().join(" ") }
+
+// Writes t for A^-4, so the lowest power of t comes first.
+pub fn Polynomial.text_in_t(self) -> Text {
+  terms = @written_with(power => {
+    common = power.gcd(4)
+    if common == 4 { raised("t", -power / 4) } else { "t^({-power / common}/{4 / common})" }
+  })
+
+  terms.join(" ")
+}
+
+fn raised(letter: Str, power: Int) -> Text {
+  if power == 1 { letter } else { "{letter}^{power}" }
+}
 
 test "terms are written from the highest power down, and those that cancel are dropped" {
   var sum = zero()
@@ -106,4 +122,13 @@ test "terms are written from the highest power down, and those that cancel are d
 
   expect sum.text() == "-A^4 - 2A - 1 + A^-3"
   expect sum.mirrored().text() == "A^3 - 1 - 2A^-1 - A^-4"
+}
+
+test "in t, terms are written from the lowest power up, with halves in parentheses" {
+  var sum = zero()
+  for (factor, power) in [(1, -8), (-1, -4), (3, -2), (-1, 0), (1, 2), (-2, 4), (-1, 14)] {
+    sum.add_multiple(one(), factor, power)
+  }
+
+  expect sum.text_in_t() == "-t^(-7/2) - 2t^-1 + t^(-1/2) - 1 + 3t^(1/2) - t + t^2"
 }

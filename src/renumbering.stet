@@ -1,5 +1,6 @@
 // The proof that renumbering strands never changes the results. None of this is built.
 import ./crossing { Crossing }
+import ./jones
 import ./results
 import ./wiring { Wiring, label_at }
 
@@ -17,6 +18,9 @@ spec fn is_renumbering(a: [Crossing], b: [Crossing]) -> Bool {
 pub proof fn renumbering_changes_nothing(a: [Crossing], b: [Crossing]) {
   require is_renumbering(a, b)
   claim if Wiring.of(a) returns _ and Wiring.of(b) returns _ { results.of(a) == results.of(b) }
+  claim if Wiring.of(a) returns _ and Wiring.of(b) returns _ {
+    every known: results.Results { jones.of(a, known) == jones.of(b, known) }
+  }
 
   if Wiring.of(a) returns first and Wiring.of(b) returns second {
     prove every end in 0..4 * a.size { first.mates[end] == second.mates[end] } by {

@@ -48,7 +48,8 @@ spec fn are_exact(known: Results, joined: Wiring) -> Bool {
     and any writhe: Int { is_untwisted(known.normalized, known.bracket, writhe) }
 }
 
-spec fn is_untwisted(normalized: Polynomial, drawn: Polynomial, writhe: Int) -> Bool {
+// `normalized` is `drawn` times (-A^3)^-writhe.
+pub spec fn is_untwisted(normalized: Polynomial, drawn: Polynomial, writhe: Int) -> Bool {
   opaque
 
   every power: Int {
@@ -77,7 +78,7 @@ fn of_wiring(joined: Wiring) -> Outcome {
   })
 }
 
-fn untwisted(drawn: Polynomial, writhe: Int) -> Polynomial {
+pub fn untwisted(drawn: Polynomial, writhe: Int) -> Polynomial {
   claim is_untwisted(result, drawn, writhe)
 
   var normalized = polynomial.zero()
