@@ -3,6 +3,7 @@ import ./bracket
 import ./catalog { Entry, PossibleMatch }
 import ./crossing { Crossing }
 import ./flatness { Blocked }
+import ./jones { Jones }
 import ./mistakes { Mistakes }
 import ./results { Results }
 import ./tracing
@@ -27,8 +28,10 @@ pub fn lines(crossings: [Crossing], found: Mistakes, entries: [Entry]) -> List<L
       finished,
       Line { text: "Results are only computed for up to {bracket.max_crossings} crossings." },
     ]
-    :known(known) =>
-      [finished] + result_lines(known) + match_lines(catalog.possible_matches(entries, known))
+    :known(known) => [finished]
+      + result_lines(known)
+      + jones_lines(jones.of(crossings, known))
+      + match_lines(catalog.possible_matches(entries, known))
   }
 
   drawn = joined.cut(end => found.blames(end))
@@ -43,6 +46,16 @@ fn result_lines(known: Results) -> List<Line> {
     Line { text: "Bracket: {known.bracket.text()}" },
     Line { text: "Normalized: {known.normalized.text()}" },
   ]
+}
+
+fn jones_lines(found: Jones?) -> List<Line> {
+  given = found else {
+    text = "No writhe or Jones polynomial is given, since they'd depend on the directions of "
+      + "these linked loops, which renumbering the strands can change."
+    return [Line { text, tone: :muted }]
+  }
+
+  [Line { text: "Writhe: {given.writhe}" }, Line { text: "Jones: {given.in_a.text_in_t()}" }]
 }
 
 fn match_lines(matches: [PossibleMatch]) -> List<Line> {

@@ -1,0 +1,89 @@
+// The writhe and the Jones polynomial, as the report shows them.
+import random
+import system { FakeDisk }
+import ./samples { SketchSize, relabeled, sketch }
+import ./window { Window, after, down, home, kink, page_down, pasted, trefoil }
+
+with Fs, Disk, FileInfo, FileControl = FakeDisk.new()
+
+// Returns whether these two lines come between the normalized bracket and the matches.
+fn Window.gives(self, writhe: Str, polynomial: Str) -> Bool {
+  texts = @app.findings.report.map(line => line.text)
+  at = texts.find_where(text => text.starts_with("Normalized: ")) else return false
+  texts[at + 1..at + 3] == ["Writhe: {writhe}", "Jones: {polynomial}"]
+    and @reports("Writhe: {writhe} Jones: {polynomial} Possible matches")
+}
+
+fn Window.gives_neither(self) -> Bool {
+  not @app.findings.report.any(line => line.text.contains("Writhe") or line.text.contains("Jones:"))
+}
+
+test "the trefoil's writhe and Jones polynomial follow each switch of a crossing" {
+  var window = after(trefoil)
+  expect window.reports("Normalized: -A^16 + A^12 + A^4 Writhe: -3 Jones: -t^-4 + t^-3 + t^-1")
+  window.press("{home}u")
+  expect window.gives("-1", "1")
+  window.press("{down}u{down}u")
+  expect window.gives("3", "t + t^3 - t^4")
+}
+
+const five_two = "X[1,4,2,5] X[3,8,4,9] X[5,10,6,1] X[9,6,10,7] X[7,2,8,3]"
+
+test "pasted knots and links have the Jones polynomials of the tables" {
+  (code, writhe, polynomial) = each(
+    ("1 4 2 5 3 8 4 1 5 2 6 3 7 7 8 6", "-2", "-t^-4 + t^-3 + t^-1"),
+    ("[[4,2,5,1],[8,6,1,5],[6,3,7,4],[2,7,3,8]]", "0", "t^-2 - t^-1 + 1 - t + t^2"),
+    (five_two, "-5", "-t^-6 + t^-5 - t^-4 + 2t^-3 - t^-2 + t^-1"),
+    (
+      "PD[X[6,1,7,2], X[10,7,5,8], X[4,5,1,6], X[2,10,3,9], X[8,4,9,3]]",
+      "-1",
+      "t^(-7/2) - 2t^(-5/2) + t^(-3/2) - 2t^(-1/2) + t^(1/2) - t^(3/2)",
+    ),
+    ("X[4,1,3,2], X[2,3,1,4]", "-2", "-t^(-5/2) - t^(-1/2)"),
+  )
+  expect after(pasted(code)).gives(writhe, polynomial)
+}
+
+test "all of both lines can be read in the smallest window" {
+  var window = after(pasted(five_two), (40, 10)), seen = List<Text>()
+  for _ in 0..8 {
+    seen.extend(window.report_rows())
+    window.press(page_down)
+  }
+
+  expect seen.join(" ").contains("Writhe: -5 Jones: -t^-6 + t^-5 - t^-4 + 2t^-3 - t^-2 + t^-1 ")
+}
+
+test "neither is shown while the diagram is unfinished, or once it's too large" {
+  var window = after(kink)
+  expect window.gives("1", "1")
+  window.press("3 3 ")
+  expect window.gives_neither() and window.reports("Not finished")
+  window.press("4 4 ")
+  expect window.gives("2", "-t^(-1/2) - t^(1/2)")
+
+  for label in 5..=50 { window.press("{label} {label} ") }
+  expect window.gives_neither() and window.reports("only computed for up to 24 crossings")
+}
+
+test "the report says why a link has neither, and still has its other results" {
+  window = after(each("6 1 7 2 8 3 5 4 2 5 3 6 4 7 1 8 ", "6 1 7 4 8 3 5 2 4 5 3 6 2 7 1 8 "))
+  expect window.gives_neither() and window.reports("Bracket: -A^6 - A^-2 + A^-6 - A^-10")
+  expect window.reports(
+    "No writhe or Jones polynomial is given, since they'd depend on the directions of these "
+      + "linked loops, which renumbering the strands can change. Possible matches"
+  )
+}
+
+// The report's lines before the loops, which are the first to name any labels.
+fn verdict_on(crossings: [Crossing]) -> List<Line> {
+  all = lines(crossings, mistakes.find(crossings), [])
+  copy all.split_where(line => line.text.starts_with("Loops: "))[0]
+}
+
+test "renumbering changes no word of the results" (size: SketchSize, seed: u64) {
+  original = sketch(each(size, 1 + size % 6), seed)
+  var numbers: List<Int> = List.filled_by(4 * original.size, label => label), rng = random.new(seed)
+  rng.shuffle(edit numbers)
+  expect verdict_on(relabeled(original, label => numbers[label])) == verdict_on(original)
+}
