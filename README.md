@@ -1,5 +1,5 @@
 # Knot Crossing Form
-A full-screen terminal form for copying a hand-drawn knot or link, crossing by crossing. It traces the loops and regions as you go, and points to entries that can't belong to a flat drawing. For a finished diagram of up to 24 crossings, it counts three-colorings, computes the Kauffman bracket, and lists possible matches in your notebook.
+A full-screen terminal form for copying a hand-drawn knot or link, crossing by crossing. It traces the loops and regions as you go, and points to entries that can't belong to a flat drawing. For a finished diagram of up to 24 crossings, it counts three-colorings, computes the Kauffman bracket and the Jones polynomial, and lists possible matches in your notebook.
 
     stet build -o tmp/knots
     tmp/knots               # keeps the notebook in notebook.json
@@ -13,11 +13,16 @@ For a left-handed trefoil, type `1 4 2 5 3 6 4 1 5 2 6 3` and Space:
     Three-colorings: 9 (6 nontrivial)
     Bracket: A^7 - A^3 - A^-5
     Normalized: -A^16 + A^12 + A^4
+    Writhe: -3
+    Jones: -t^-4 + t^-3 + t^-1
 
 Press `s` to save it under a name, `o` to open the notebook, `n` for a new knot and `q` to quit. `?` lists all the keys.
 
 - `!` marks an entry that can't be drawn along with the others, and `?` a crossing that may be the cause. To see both, type `1 5 2 4 3 6 4 1 5 2 6 3` and Space, in which the first crossing was read clockwise. Home and then `r` mends it.
 - The bracket of a plain circle is 1. The normalized bracket is the bracket times (-A^3)^-w, where w adds up the signs of the crossings at which a loop meets itself. It's the same for every drawing. For a knot, it's the Jones polynomial with A^-4 for t.
+- The writhe adds up the signs of all the crossings, with the loops directed as `c` directs them. A crossing is +1 if, looking along its under-strand, the over-strand runs from left to right, and else -1.
+- The Jones polynomial is the bracket times (-A^3)^-w, where w is that writhe, with t for A^-4. It's written from the lowest power to the highest, and a power that isn't whole is in halves, as in `t^(-7/2)`.
+- **Some links get neither line,** and the report says why. `c` directs a loop of more than two strands by its labels, so where loops are linked, renumbering could change the writhe, and results never depend on your numbering. Every knot gets both, and so does every link whose linking numbers are all 0. A loop of two strands is directed by how its rows are written, so the Hopf link of two crossings gets both too, for those directions.
 - An entry is a possible match if it has the same number of loops, number of colorings and normalized bracket, or those of your knot's mirror image. Different knots can match, so that's never proof.
 
 ## PD codes
@@ -59,8 +64,9 @@ Each proof is about calculations that return an answer.
 - A finished diagram has results exactly when it has 24 crossings or fewer.
 - Every coefficient of its bracket is that of the sum over all states (src/kauffman.stet), and working the bracket out can't overflow.
 - The normalized bracket is exactly the bracket times a power of -A^3. That it's the right power is only tested, and so is the number of loops.
+- A Jones polynomial is exactly the bracket times (-A^3)^-w, for the writhe that's given with it, and there's one whenever there's a writhe. Working out the writhe, that the report passes in your own bracket, and writing the polynomial in t are only tested.
 - The count of three-colorings is the number of ways to color the strands by the rules (src/coloring_rules.stet).
-- Renumbering the strands never changes whether a diagram is finished, or its results.
+- Renumbering the strands never changes whether a diagram is finished, or its results. That includes the writhe and the Jones polynomial, and whether they're given.
 - The search of the notebook finds every entry whose results match, mirror images included, and no other. Each entry has the results of its own diagram. That the search is given your results and the notebook that was read is only tested.
 - The report is never stale: after every command, it's the one for the diagram in the form and the entries as they were last read. Putting the findings into words, drawing them, and when the notebook is read again are only tested.
 - Every command that changes the diagram starts a new revision of it. That the report then goes back to its top is only tested.
@@ -74,7 +80,9 @@ Random diagrams are closed braids, and sketches that can be any flat diagram.
 
 - "Flat so far" agrees with trying every completion of all 140,152 wirings of three crossings, and never leads to a dead end as up to 24 crossings are joined at random.
 - The traced loops and regions, and which entries and crossings are marked. Each `?` hint is tried by following it, on sketches with up to three slips.
-- The normalized bracket agrees with the knot tables, and with the formula for a torus knot of 24 crossings. A match survives Reidemeister moves, and the results survive copying a sketch in another order.
+- The normalized bracket agrees with the knot tables, and with the formula for a torus knot of 24 crossings. A match survives Reidemeister moves, and the loops, colorings and both brackets survive copying a sketch in another order.
+- The writhe is that of the code from `c`, by a slow model, and is left out exactly when some renumbering would change it.
+- The Jones polynomial agrees with the knot tables, and its text reads back as the one that the writhe and the bracket give. A knot's survives Reidemeister moves and copying in another order, and its mirror image's has t^-1 for t.
 - As a check on the proofs' definitions, the bracket and the colorings agree with the knot tables, and with slow models on sketches of up to 24 crossings. The loops and colorings are those that the polynomial implies.
 - Two windows press random keys, which edit, undo, save, open, remove, paste codes and tables, search, show the code, start anew and quit, on a disk that's sometimes full, with a file that's sometimes cut short or loses its entries. After each key, the file, the form, the questions and the possible matches agree with a model. So no other entry is lost, unsaved work goes only after `y`, and a match is never shown as proof.
 - The whole report can be read in any window of at least 40 columns and 10 rows, however long the labels are.
@@ -95,7 +103,7 @@ Outside the bracket, overflow is checked at run time, so the count of colorings 
 |-|-|
 | crossing, wiring | A diagram as it's entered, and with its labels taken off |
 | tracing, flatness, rings, groups, mistakes | Loops and regions, and what can't be drawn |
-| polynomial, bracket, colorings, results | The results |
+| polynomial, bracket, colorings, results, writhe, jones | The results |
 | sphere, kauffman, coloring_rules | The definitions that the claims compare with. Read these to judge the proofs |
 | euler, skein, sums, elimination, renumbering | Proofs alone: of flatness, the bracket (two), the colorings, and that labels don't matter |
 | pd_code, knot_table, numbering | Codes and tables as text, and the tables' way of numbering strands |

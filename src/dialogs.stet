@@ -30,6 +30,8 @@ const explanations: List<Text> = [
   "Pasting needs a terminal that marks pastes (bracketed paste). In any other, the text acts as keys.",
   "! marks an entry that can't be drawn along with the others, and ? a crossing that may be the cause.",
   "The normalized bracket is the same for every drawing of a knot, so it's the one that matches compare.",
+  "Writhe adds up the crossings' signs, with the loops directed as c directs them. A crossing is +1 if, looking along its under-strand, the over-strand runs from left to right, and else -1.",
+  "Jones is the Jones polynomial as the tables give it: the bracket times (-A^3)^-w, where w is the writhe, with t for A^-4. A link gets neither line if renumbering its strands could change them.",
   "A PD code looks like PD[X[4,1,3,2], X[2,3,1,4]], or (4,1,3,2) (2,3,1,4), or bare labels in fours. Each crossing's first and third pass underneath.",
   "Paste a table in the notebook's list to add it. Each line is a name, a colon or a tab, and a finished diagram's code. A name that's in the notebook keeps its diagram.",
   "After /, only names that contain what you type are listed. Enter keeps that list, and Esc restores the whole.",

@@ -484,3 +484,8 @@ test "the help explains pasting, searching and the code's numbering" {
     expect later_pages.contains(topic)
   }
 }
+
+test "the help explains the writhe and the Jones polynomial" {
+  page = after("?{page_down}").screen
+  expect page.contains("Writhe adds up") and page.contains("Jones is the Jones polynomial")
+}
