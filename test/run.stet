@@ -71,6 +71,7 @@ fn pasted(text: Str) -> Text { "\x1b[200~{text}\x1b[201~" }
 fn main() {
   session([
     ("1 4 2 5 3 6 4 1 5 2 6 3 ", "Bracket: A^7 - A^3 - A^-5"),
+    ("", "Jones: -t^-4 + t^-3 + t^-1"),
     ("strefoil\r", "Saved as trefoil."),
     ("n1,1, 2,2,", "Bracket: -A^3"),
     ("skink, with commas\r", "Saved as kink, with commas."),
@@ -81,6 +82,8 @@ fn main() {
   session([
     (twists(3), "• trefoil"),
     ("ny{twists(24)}", "Bracket: -A^70 + A^66"),
+    ("", "No writhe or Jones polynomial"),
+    ("ny{twists(23)}", "Writhe: -23"),
     ("ny{twists(300)}", "only computed for up to 24"),
     ("slong\r", "Saved as long."),
   ])
@@ -103,6 +106,8 @@ fn main() {
     ("o{pasted(knots)}", "table of 3,000 knots"),
     ("y", "Added: 3000. Already there: 0. Taken: 0."),
     ("/_2999", "12_2999"),
+    ("\rxy", "Removed 12_2999."),
+    ("/_2998", "12_2998"),
     ("\r\r", "• 12_"),
   ])
   if Clock.monotonic() - started >= 5s { panic("adding 3,000 knots took five seconds") }
