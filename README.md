@@ -57,23 +57,28 @@ If a line is wrong or repeats an earlier line's name, nothing is added, and you'
 - If another program empties or removes the notebook, the next save starts a new one. It doesn't offer to restore the old entries.
 
 ## What's proved
-Each proof is about calculations that return an answer.
+The proofs cover the calculations, whenever they return an answer. **What surrounds them is only tested:** reading keys and pastes, handing the right diagram and notebook to each calculation, wording and drawing its answer, asking you questions, and reading and writing the notebook's file.
 
-- A diagram counts as finished exactly when it has a crossing, has no blanks, uses every label exactly twice and can be drawn on a sphere. That last means that it fits Euler's formula, which src/sphere.stet states apart from the program's own check.
-- No entry or crossing is blamed while some way of filling the blanks and adding crossings would finish the diagram. If there's none, which ones get the blame is only tested, and so is that a diagram which is "flat so far" can be finished.
+The diagram:
+- It counts as finished exactly when it has a crossing, has no blanks, uses every label exactly twice and can be drawn on a sphere, as judged by Euler's formula.
+- No entry or crossing is blamed while some way of filling the blanks and adding crossings would finish it. Otherwise, which ones get the blame is only tested, and so is that a diagram which is "flat so far" can be finished.
+- It has a code for `c` exactly when it's finished. What the code says is only tested.
+
+The results:
 - A finished diagram has results exactly when it has 24 crossings or fewer.
-- Every coefficient of its bracket is that of the sum over all states (src/kauffman.stet), and working the bracket out can't overflow.
+- The count of three-colorings is exact.
+- Every coefficient of the bracket is exactly that of Kauffman's sum over all states, and working it out can't overflow.
 - The normalized bracket is exactly the bracket times a power of -A^3. That it's the right power is only tested, and so is the number of loops.
-- A Jones polynomial is exactly the bracket times (-A^3)^-w, for the writhe that's given with it, and there's one whenever there's a writhe. Working out the writhe, that the report passes in your own bracket, and writing the polynomial in t are only tested.
-- The count of three-colorings is the number of ways to color the strands by the rules (src/coloring_rules.stet).
+- A Jones polynomial is exactly the bracket times (-A^3)^-w, where w is the writhe that's given with it. The writhe itself, which diagrams get the two lines, and writing the polynomial in t are only tested.
 - Renumbering the strands never changes whether a diagram is finished, or its results. That includes the writhe and the Jones polynomial, and whether they're given.
-- The search of the notebook finds every entry whose results match, mirror images included, and no other. Each entry has the results of its own diagram. That the search is given your results and the notebook that was read is only tested.
-- The report is never stale: after every command, it's the one for the diagram in the form and the entries as they were last read. Putting the findings into words, drawing them, and when the notebook is read again are only tested.
-- Every command that changes the diagram starts a new revision of it. That the report then goes back to its top is only tested.
-- Putting a knot in the notebook, or removing one, changes no other entry. It's refused exactly when it would lose a diagram other than the one that it was told it could. Asking you about that, and writing the file, are only tested.
-- Adding a table to the notebook changes or removes no entry. It adds each knot whose name is free, and nothing else. Asking you, the three counts and writing the file are only tested.
-- A table is accepted only if each diagram that's read from it is finished. Reading its names and codes, and that a good table is accepted, are only tested.
-- A diagram has a code exactly when it's finished. What the code says is only tested.
+- The possible matches are all the entries whose results match, mirror images included, and no others. Each entry's results are those of its own diagram. Finding a name with `/` is only tested.
+- The report is never left over from an earlier diagram. It doesn't count a half-typed label, and its matches go by the copy of the notebook that the program holds. Keeping that copy up to date is only tested.
+- Every change to the diagram is noticed. That the report then goes back to its top is only tested.
+
+The notebook:
+- Saving or removing a knot changes no other entry. Either is refused exactly when it would lose a diagram other than the one that you opened, saved or agreed to lose. Remembering that one is only tested.
+- Adding a table changes or removes no entry. It adds each knot whose name is free, and nothing else. The three counts are only tested.
+- A table is accepted only if every diagram in it is finished. That a good table is accepted is only tested.
 
 ## What's only tested
 Random diagrams are closed braids, and sketches that can be any flat diagram.
@@ -104,7 +109,7 @@ Outside the bracket, overflow is checked at run time, so the count of colorings 
 | crossing, wiring | A diagram as it's entered, and with its labels taken off |
 | tracing, flatness, rings, groups, mistakes | Loops and regions, and what can't be drawn |
 | polynomial, bracket, colorings, results, writhe, jones | The results |
-| sphere, kauffman, coloring_rules | The definitions that the claims compare with. Read these to judge the proofs |
+| sphere, kauffman, coloring_rules | The definitions of a flat drawing, the bracket and a coloring that the claims compare with. Read these, and the top of groups, to judge the proofs |
 | euler, skein, sums, elimination, renumbering | Proofs alone: of flatness, the bracket (two), the colorings, and that labels don't matter |
 | pd_code, knot_table, numbering | Codes and tables as text, and the tables' way of numbering strands |
 | notebook, storage, catalog | The notebook, its file, and the searches for names and matches |
