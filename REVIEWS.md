@@ -34,3 +34,30 @@ All of it was in the built program, on a terminal.
 - Names and searches with accents, Greek, Japanese, control characters, no-break spaces and a byte-order mark.
 - Diagrams of 10,000 crossings, with and without mistakes, and tables of 13,000 diagrams of 13 crossings and 3,000 of 24. No step took a second.
 - 12,000 random keys, pastes and clicks, in windows from 1 by 1 to 80 by 24.
+
+## 2027-01-07, at ad0e6a7
+A second review of the same code, which looks where the first didn't. One small bug, at the keyboard. I found no wrong result, crash or undocumented loss of work.
+
+### Bug: Backspace does nothing in the form, on a terminal that sends it as Ctrl-H
+**Input.** Use a terminal whose Backspace key sends the byte 8, as some are set to, with `stty erase ^H`. Type `13`, Backspace, `2` and Space. On any other terminal, Ctrl-H sends that byte.
+
+**Right answer.** The label is 12. The help says that Backspace will "take back a digit or an entry", and the same key works in the name field, where `ab`, Backspace and `c` save the knot as `ac`.
+
+**What it did.** It ignored the key, with no notice, and entered 132. That was so with TERM as `xterm` and as `vt100`. The wrong label is in plain view, and Esc drops a half-typed one.
+
+### For the owner to decide
+1. **On a terminal that doesn't mark pastes, pasting a table can remove an entry for good.** README.md warns that the text "acts as keys", but not of this, and a code pasted in the form can still work there, so you might not suspect it. Save knots as `kink` and `trefoil`, press `n` and `o`, and paste `Example by Kim: X[4,1,3,2], X[2,3,1,4]` with its line break. The `x` asks to remove `kink`, the `y` agrees, and the line break opens `trefoil`. No notice is left, and a removal can't be undone. That's what rule 13 forbids, if you meant it for such terminals too.
+2. **In a narrow window, the help's list of keys is cut short,** and can't be scrolled sideways. At 40 columns, 10 of its 15 lines end in "…", as in `s o n  save, open the not…`. It's whole from 63. Up to 64 columns, the foot of the screen doesn't show that `?` is the help. No rule promises either.
+3. **One slip in a huge diagram can make every edit slow.** Take two strings that twist n times, whose row i, from 0, is `2i 2i+1 2i+3 2i+2` modulo 2n, and swap the first two labels. Every crossing then gets a `?`. Pasting that takes 0.1 s at 301 crossings, 0.7 s at 1,001, 6 s at 3,001 and 72 s at 10,001. Pressing `u` took as long again, which I tried up to 3,001. Nobody draws that many by hand, so I haven't counted it.
+
+### What I tried
+All of it was in the built program, on a terminal.
+
+- 900 typed sketches of up to 12 crossings, with up to three slips, blanks or missing rows, against a model of my own. 342 were impossible and 384 unfinished. The verdict, every `!` and `?`, the labels used once, the counts of loops and regions, and the closed regions' borders all agreed.
+- A notebook of 441 knots and links of up to 24 crossings, some in separate pieces, added as a table with tabs and CRLF. After a restart I pasted each, half of them mirrored. The colorings, both brackets and all 5,359 possible matches agreed with my model.
+- 25 runs of 30 random edits, moves and clicks, each undone a step at a time, back to the pasted code.
+- Keys typed ahead through the list and its questions, clicks behind a dialog, the wheel, other terminals' Home and Up keys, and the report's place across a change of layout.
+- Ctrl-C in six dialogs, SIGHUP, SIGINT and SIGQUIT with a half-typed name, and Ctrl-Z with a resize before `fg`.
+- Opening an entry that another window has just removed, notebooks edited by hand, the largest labels through the file, and a private file's permissions after a save.
+- Names with tabs, quotes, bad UTF-8 or 400 characters, and 3 MB pasted by mistake as a name or a search.
+- A notebook of 60,000 diagrams of 14 crossings, which is 44 MB. Adding them and starting took up to 3 s, and a save 0.5 s.
