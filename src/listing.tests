@@ -210,3 +210,12 @@ test "a selection that's far down the list is still in view after x" {
   window.press("xy")
   expect window.selected() == "k41" and window.tells("Removed k40.")
 }
+
+fn with_two_knots() -> Window { after("{kink}skink\rn{trefoil}strefoil\rn") }
+
+test "a table that the terminal doesn't mark as a paste removes nothing" {
+  var window = with_two_knots()
+  before = copy Fs.files[path]
+  window.press("o" + each("proxy: 1 1 2 2", "Example by Kim: X[4,1,3,2], X[2,3,1,4]\r"))
+  expect storage.load(path).knots.keys() == ["kink", "trefoil"] and Fs.files[path] == before
+}
