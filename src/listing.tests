@@ -3,7 +3,7 @@ import system { FakeDisk }
 import ./storage
 import ./window {
   Columns, Rows, Window, after, backspace, down, end, entered, escape, in_notebook, kink,
-  knot_table, pasted, path, trefoil, up, words_on, page_down,
+  knot_table, pasted, path, trefoil, up, with_two_knots, words_on, page_down,
 }
 
 with Fs, Disk, FileInfo, FileControl = FakeDisk.new()
@@ -210,8 +210,6 @@ test "a selection that's far down the list is still in view after x" {
   window.press("xy")
   expect window.selected() == "k41" and window.tells("Removed k40.")
 }
-
-fn with_two_knots() -> Window { after("{kink}skink\rn{trefoil}strefoil\rn") }
 
 test "a table that the terminal doesn't mark as a paste removes nothing" {
   var window = with_two_knots()

@@ -56,6 +56,8 @@ pub fn after(keys: Str, size: (Int, Int) = (80, 24)) -> Window {
   window
 }
 
+pub fn with_two_knots() -> Window { after("{kink}skink\rn{trefoil}strefoil\rn") }
+
 pub fn entered(keys: Str) -> List<Crossing> { after(keys).app.form.crossings }
 
 pub fn in_notebook(name: Str) -> List<Crossing>? { storage.load(path).knots.get(name) }
