@@ -26,9 +26,10 @@ The owner has settled these:
 10. In any window of at least 40 columns and 10 rows, with no dialog open, I can read the cell at the cursor, and "(not saved)" whenever it applies.
 11. A shortened label never looks like a whole one.
 12. Pasting the code that `c` gives always yields my diagram's results, and then the same code again.
-13. Pasting a table never changes or removes an entry in my notebook.
+13. Pasting a table never changes or removes an entry in my notebook. Where the terminal doesn't mark pastes, the text can still save the form, as README.md warns.
 14. A Jones polynomial is always exactly the one that its writhe and my bracket give.
 15. Every drawing of a knot has the same Jones polynomial, and its mirror image has that one with t^-1 for t.
+16. No plain text (printable characters, tabs and line breaks) ever removes an entry from my notebook, whether or not the terminal marks it as a paste. It takes Del or Backspace to bring up the question that `y` answers.
 
 ## Other rules
 - A label is any whole number from 0 to 2^63 - 1, and labels needn't be consecutive.
@@ -57,7 +58,8 @@ The owner has settled these:
 - A table's names are trimmed like any other. A table with only blank lines adds nothing, and nothing is asked.
 - The first taken name is the first in the table's order.
 - The list stays open whether a table is added, refused or declined, and a search that was kept still applies.
-- The list stays open after `x`, whatever the answer and whether or not the removal succeeds, and keeps its search. The selection stays on its entry, even if another copy's changes have moved that. If the entry has gone, it stays on the same row, or else the last.
+- In the list, `x` only gives a notice that names Del, even if the list is empty.
+- The list stays open after Del or Backspace, whatever the answer and whether or not the removal succeeds, and keeps its search. The selection stays on its entry, even if another copy's changes have moved that. If the entry has gone, it stays on the same row, or else the last.
 - Each `/` starts an empty search, and each edit of it selects the first name that's listed. When Esc restores the whole list, the same entry stays selected. Spaces in a search count.
 - Once Enter has kept a search, keys and pastes act on the list again, so Esc closes it.
 - An underpass is written from the first entry to the third, or after `u` from the second to the fourth. A loop of two strands that never passes underneath has the same code in either direction.

@@ -26,7 +26,7 @@ Press `s` to save it under a name, `o` to open the notebook, `n` for a new knot 
 - An entry is a possible match if it has the same number of loops, number of colorings and normalized bracket, or those of your knot's mirror image. Different knots can match, so that's never proof.
 
 ## PD codes
-**Pasting needs a terminal that marks pastes** (bracketed paste), as most do. In any other, the text acts as keys.
+**Pasting needs a terminal that marks pastes** (bracketed paste), as most do. In any other, the text acts as keys. It never removes an entry from the notebook, but it can still edit the form, save it, or agree to discard unsaved work. Such a save can replace an entry's diagram, as yours can.
 
 A code is one or more crossings, with or without a comma between them. Each is four labels separated by commas, in `[]`, `()` or `{}`, with an optional `X` before it, and its first and third pass underneath. The whole may be in one more pair of brackets, with an optional `PD` before that. Bare labels are a code too, if they come in fours. So these are all the trefoil:
 
@@ -44,7 +44,9 @@ A code is one or more crossings, with or without a comma between them. Each is f
 
 If a line is wrong or repeats an earlier line's name, nothing is added, and you're told which and why. Otherwise you're asked, and the entries are saved together. A name that's in the notebook keeps its diagram, and counts as "already there" if the rows are the same, or else as "taken".
 
-**Press `/` in the list** to see only the names that contain what you type or paste, whatever their case. Enter keeps the shorter list, and Esc restores the whole. Closing the list forgets the search. It stays open when you remove an entry with `x`.
+**Press `/` in the list** to see only the names that contain what you type or paste, whatever their case. Enter keeps the shorter list, and Esc restores the whole. Closing the list forgets the search.
+
+**Press Del or Backspace in the list** to remove the selected entry. You're asked first, and the list stays open. While you're typing a search, they edit that instead.
 
 **Press `c`** to see a finished diagram's code, until Esc. The arrows, PgUp, PgDn, Home, End and the wheel scroll it. It also goes to the clipboard, if the terminal allows that (OSC 52), though many drop a code of more than about 75 KB. To select it with the mouse, most terminals need Shift held. Your form keeps its labels, but other tools read directions from them, so the code is renumbered as in the tables:
 
@@ -97,7 +99,8 @@ Random diagrams are closed braids, and sketches that can be any flat diagram.
 - A code is read back as its rows with any brackets and spacing, and is refused without one of its brackets or labels.
 - The code that `c` gives follows the numbering rules, by a slow model. Pasted, it yields the diagram's results and then the same code again. That's tried on braids, and on sketches of up to 48 crossings.
 - All of a code can be read in any window of at least 40 columns and 10 rows, with nothing else on its rows and no crossing split.
-- After any search, Enter and `x` act on the entry that's seen selected. After `x`, the list keeps its search and its selection, even if the removal fails or another window has changed the notebook.
+- No plain text removes an entry or asks to, on any screen, whether or not it's marked as a paste. Only `y` after your own Del or Backspace does.
+- After any search, Enter and Del act on the entry that's seen selected. After Del, the list keeps its search and its selection, even if the removal fails or another window has changed the notebook.
 - The notebook survives a power cut, a full disk and two copies of the program saving or adding tables at once. A table is added whole or not at all.
 - The built program adds 3,000 knots of 12 crossings in under five seconds.
 

@@ -4,7 +4,7 @@ import random
 import system { FakeDisk }
 import ./results
 import ./samples { diagram }
-import ./window { Window, delete, down, escape, home, pasted, path, up }
+import ./window { Window, backspace, delete, down, escape, home, pasted, path, up }
 
 with Fs, Disk, FileInfo, FileControl = FakeDisk.new()
 
@@ -189,7 +189,7 @@ fn Model.choose(edit self, shelf: Shelf, list: Shortlist, key: Str) {
   @keep_row_in_list()
   name = @names(list.search).get(list.row) else return
   page = Page { name, crossings: @seen[name] }
-  if key == "x" { @question = :remove(page, list) }
+  if key == delete or key == backspace { @question = :remove(page, list) }
   if key == "\r" { @ask_to_leave(shelf, page, false) }
 }
 
@@ -319,7 +319,7 @@ fn next_keys(model: Model, edit rng: random.Rng) -> List<Text> {
     some(:name(_)) => ["\r", "\r", "\r", "\r", "\r", "\x15", "\x15", "a", escape]
     some(:choose(list)) if list.is_typing => ["A", "y", "x", down, "\r", "\r", escape]
     some(:choose(_)) if rng.below(3) == 0 => table_pastes + ["/", "/", code_paste]
-    some(:choose(_)) => ["\r", "\r", "x", "x", down, down, "y", "q", escape]
+    some(:choose(_)) => ["\r", "\r", delete, backspace, "x", down, down, "y", "q", escape]
     some(:code) => [escape, escape, escape, "x", "n", code_paste]
     else => ["y", "y", "y", "y", "n", "n", escape, "\r", "q", "z", code_paste]
   }

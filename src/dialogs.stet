@@ -23,6 +23,7 @@ const keys = [
   ("c", "show the diagram's PD code, and copy it"),
   ("s o n", "save, open the notebook, start a new knot"),
   ("/ in the list", "find a name in the notebook"),
+  ("Del in the list", "remove the entry, as Backspace does too"),
   ("q", "quit"),
 ]
 
@@ -118,6 +119,7 @@ fn browse(edit app: App, take listing: Listing) {
     }
 
     if position is some(at) { entry_keys(edit app, entries.value[at], listing) }
+    if ui.is_pressed(:char('x')) { app.notice = "Press Del to remove an entry." }
     if ui.is_pressed(:char('/')) { app.dialog = :browsing(Listing { ..whole, is_typing: true }) }
     ui.on_event(event => {
       :paste(text) = event else return false
@@ -126,8 +128,8 @@ fn browse(edit app: App, take listing: Listing) {
     })
 
     if ui.is_pressed(:escape) { app.dialog = none }
-    hint("/ find a name  Paste add a table")
-    hint("Enter open  x remove  Esc close")
+    hint("Enter open  Del remove  / find")
+    hint("Paste add a table  Esc close")
   })
 }
 
@@ -149,7 +151,9 @@ fn search_row(edit listing: Listing) -> Bool {
 fn entry_keys(edit app: App, entry: Entry, listing: Listing) {
   chosen = Saved { name: entry.name, crossings: entry.crossings }
   if ui.is_pressed(:enter) { app.ask_to_leave(:open(chosen)) }
-  if ui.is_pressed(:char('x')) { app.dialog = :removing(chosen, listing) }
+
+  // No character may do this, since a paste that the terminal doesn't mark arrives as keys.
+  if ui.is_pressed(:delete) or ui.is_pressed(:backspace) { app.dialog = :removing(chosen, listing) }
 }
 
 fn ask_to_remove(edit app: App, entry: Saved, take listing: Listing) {

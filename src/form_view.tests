@@ -1,7 +1,7 @@
 import system { FakeDisk }
 import ./window {
-  Columns, Digits, Rows, Window, backspace, click_first_row, down, end, escape, home, left, pasted,
-  path, right, up, words_on,
+  Columns, Digits, Rows, Window, backspace, delete, click_first_row, down, end, escape, home, left,
+  pasted, path, right, up, words_on,
 }
 
 with Fs, Disk, FileInfo, FileControl = FakeDisk.new()
@@ -139,7 +139,7 @@ test "whatever is done in any window, the cell at the cursor and (not saved) can
       :half_type(digits) => longest[..digits]
       :press(choice) => other_keys[choice % other_keys.size]
       :save(size) => "s\x15{pasted("a".repeat(size))}\r"
-      :remove_entry => "oxy"
+      :remove_entry => "o{delete}y"
       :resize(_, _) | :damage_notebook => ""
     })
 

@@ -2,8 +2,8 @@
 import system { FakeDisk }
 import ./storage
 import ./window {
-  Columns, Rows, Window, after, backspace, down, end, entered, escape, in_notebook, kink,
-  knot_table, pasted, path, trefoil, up, with_two_knots, words_on, page_down,
+  Columns, Rows, Window, after, backspace, delete, down, end, entered, escape, in_notebook, kink,
+  knot_table, left, pasted, path, trefoil, up, with_two_knots, words_on, page_down,
 }
 
 with Fs, Disk, FileInfo, FileControl = FakeDisk.new()
@@ -78,7 +78,7 @@ test "the list doesn't hide the start of a notice in any window" {
 
 fn with_table(size: (Int, Int) = (80, 24)) -> Window { after("o{pasted_lines(knot_table)}y", size) }
 
-test "/ lists only the names that contain the search, and x removes the one that's selected" {
+test "/ lists only the names that contain the search, and Del removes the one that's selected" {
   var window = with_table(each((80, 24), (60, 10)))
   window.press("/x")
   expect window.listed().is_empty() and not window.asks("Remove")
@@ -87,7 +87,7 @@ test "/ lists only the names that contain the search, and x removes the one that
 
   window.press("/HOP\r")
   expect window.listed() == ["p. 12: Hopf"] and window.screen.contains("Find: HOP")
-  window.press("xy")
+  window.press("{delete}y")
   expect storage.load(path).knots.keys() == ["3_1", "4_1"]
   window.press(escape)
   window.press("o")
@@ -107,7 +107,7 @@ test "every character goes to the search, typed or pasted" {
   var window = with_table()
   window.press("/" + each(text, pasted(text), pasted("{text}\r"), "\t{text}"))
   expect window.screen.contains("Find: {text} ") and window.screen.contains("No name contains that")
-  window.press("\r\rxy")
+  window.press("\r\r{delete}y")
   expect window.listed().is_empty() and storage.load(path).knots.size == 3
 }
 
@@ -129,7 +129,7 @@ test "the same entry stays selected when Esc restores the whole list" {
   expect window.highlighted.contains("p. 12: Hopf")
 }
 
-test "whatever is searched for, Enter and x act on the entry that's seen selected" (
+test "whatever is searched for, Enter and Del act on the entry that's seen selected" (
   columns: Columns,
   rows: Rows,
   choices: List<u8>,
@@ -137,7 +137,12 @@ test "whatever is searched for, Enter and x act on the entry that's seen selecte
   names = List.filled_by(40, index => "{["a", "B", "ab"][index % 3]}{index}")
   keys: List<Text> = ["/", "/a", "b", "1", backspace, down, down, up, end, page_down, "/{escape}"]
   var window = after("o{pasted_lines(names.map(name => "{name}: {kink}"))}y", (columns, rows))
-  for choice in choices.first_items(12) { window.press(keys[choice % keys.size]) }
+  for choice in choices.first_items(12) {
+    is_typing = window.screen.contains("Enter keep")
+    key = keys[choice % keys.size]
+    window.press(if key == backspace and not is_typing { "{key}n" } else { key })
+  }
+
   seen = words_on(window.highlighted).first_where(word => names.has(word))
   if window.screen.contains("Enter keep") { window.press("\r") }
   expect (seen is none) == window.screen.contains("No name contains that.")
@@ -146,7 +151,7 @@ test "whatever is searched for, Enter and x act on the entry that's seen selecte
     window.press("\r")
     expect window.app.saved.map(saved => "{saved.name}") == seen
   } else {
-    window.press("xy")
+    window.press("{delete}y")
     expect storage.load(path).knots.keys() == names.filter(name => name != seen)
   }
 }
@@ -157,23 +162,23 @@ fn with_a2_selected(size: (Int, Int) = (80, 24)) -> Window {
   after("{saves}o/a\r{down}", size)
 }
 
-test "the list stays open after x, with its search, and the selection stays near" {
+test "the list stays open after Del, with its search, and the selection stays near" {
   var window = with_a2_selected()
-  window.press("x" + each("n", escape))
+  window.press(delete + each("n", escape))
   expect window.listed() == ["a1", "a2", "a3"] and window.selected() == "a2"
 
-  window.press("xy")
+  window.press("{delete}y")
   expect window.listed() == ["a1", "a3"] and window.selected() == "a3"
   expect window.tells("Removed a2.")
 
-  window.press("xy")
+  window.press("{delete}y")
   expect window.listed() == ["a1"] and window.selected() == "a1"
   expect storage.load(path).knots.keys() == ["a1", "b"]
 }
 
-test "x removes nothing that the search hides, once the list is empty" {
+test "Del removes nothing that the search hides, once the list is empty" {
   var window = with_a2_selected(each((80, 24), (40, 10)))
-  window.press("xy".repeat(5))
+  window.press("{delete}y".repeat(5))
   expect window.screen.contains("No name contains that.")
   expect storage.load(path).knots.keys() == ["b"]
 }
@@ -181,7 +186,7 @@ test "x removes nothing that the search hides, once the list is empty" {
 test "the list stays as it was if the removal fails" {
   var window = with_a2_selected()
   if each(true, false) { Fs.free_bytes = 0 } else { Fs.files[path].truncate(20) }
-  window.press("xy")
+  window.press("{delete}y")
   expect window.tells("Not removed")
   expect window.listed() == ["a1", "a2", "a3"] and window.selected() == "a2"
 }
@@ -189,7 +194,7 @@ test "the list stays as it was if the removal fails" {
 test "the selection follows an entry that another window has changed and moved" {
   var window = with_a2_selected()
   _ = after("{trefoil}sa0\rs\x15a2\ry")
-  window.press("xy")
+  window.press("{delete}y")
   expect window.tells("Not removed, since a2 has just been changed.")
   expect window.listed() == ["a0", "a1", "a2", "a3"] and window.selected() == "a2"
 }
@@ -197,17 +202,17 @@ test "the selection follows an entry that another window has changed and moved" 
 test "the selection keeps its row if the entry has gone, whatever another window has added" {
   var window = with_a2_selected()
   _ = after("{trefoil}sa0\r")
-  window.press("xy")
+  window.press("{delete}y")
   expect window.listed() == ["a0", "a1", "a3"] and window.selected() == "a1"
 }
 
-test "a selection that's far down the list is still in view after x" {
+test "a selection that's far down the list is still in view after Del" {
   names = List.filled_by(60, index => "k{index.zero_pad(2)}")
   table_paste = pasted_lines(names.map(name => "{name}: {kink}"))
   var window = after("o{table_paste}y{down.repeat(40)}", each((80, 24), (40, 10)))
-  window.press("xn")
+  window.press("{delete}n")
   expect window.selected() == "k40"
-  window.press("xy")
+  window.press("{delete}y")
   expect window.selected() == "k41" and window.tells("Removed k40.")
 }
 
@@ -216,4 +221,28 @@ test "a table that the terminal doesn't mark as a paste removes nothing" {
   before = copy Fs.files[path]
   window.press("o" + each("proxy: 1 1 2 2", "Example by Kim: X[4,1,3,2], X[2,3,1,4]\r"))
   expect storage.load(path).knots.keys() == ["kink", "trefoil"] and Fs.files[path] == before
+}
+
+test "x in the list only gives a notice that names Del" {
+  var window = with_two_knots()
+  window.session.resize(each((80, 24), (40, 10)))
+  window.press("ox")
+  expect window.tells("Press Del to remove an entry.") and window.selected() == "kink"
+  for keys in ["Enter open  Del remove  / find", "Paste add a table  Esc close"] {
+    expect window.screen.contains(keys)
+  }
+}
+
+test "Del and Backspace ask to remove the entry, unless a search is being typed" {
+  var window = with_two_knots()
+  window.press("o{delete}")
+  expect window.asks("Remove kink from the notebook?")
+  window.press("n/kx{backspace}")
+  expect window.screen.contains("Find: k ") and window.listed() == ["kink"]
+  window.press("{backspace}{backspace}{delete}kx{left}{delete}")
+  expect window.screen.contains("Find: k ") and storage.load(path).knots.size == 2
+
+  window.press("\r{backspace}y")
+  expect window.tells("Removed kink.") and window.listed().is_empty()
+  expect storage.load(path).knots.keys() == ["trefoil"]
 }

@@ -195,7 +195,7 @@ test "an entry that another window has changed isn't replaced without a question
 test "a diagram that turns out to have been replaced is no longer saved, or a match" {
   var first = after("{kink}sa\ro")
   _ = after("{trefoil}sa\ry")
-  for keys in each(["xy", escape], [escape, "s\rn"]) { first.press(keys) }
+  for keys in each(["{delete}y", escape], [escape, "s\rn"]) { first.press(keys) }
   expect in_notebook("a") == entered(trefoil) and first.reports("Possible matches: 0")
   first.press("q")
   expect first.screen.contains("Discard it?") and not first.session.has_quit()
@@ -220,7 +220,7 @@ test "matching entries are listed as possible matches, and not as proof" {
 }
 
 test "o lists the notebook, and Enter opens an entry" {
-  expect after("o\rx").screen.contains("No knots have been saved yet.")
+  expect after("o\r{delete}").screen.contains("No knots have been saved yet.")
   var window = after("{trefoil}sb\rn1 1 sa\rno")
   expect window.screen.contains("1 crossing, not finished")
   expect window.screen.contains("3 crossings, 9 colorings")
@@ -250,9 +250,9 @@ test "a saved diagram isn't dropped without a question once its notebook is cut 
 }
 
 test "an entry is removed after y, and is then no longer a match or saved" {
-  var window = after("{kink}sa\roxn{escape}")
+  var window = after("{kink}sa\ro{delete}n{escape}")
   expect in_notebook("a") is not none and window.reports("Possible matches: 1")
-  window.press("oxy{escape}")
+  window.press("o{delete}y{escape}")
   expect in_notebook("a") is none and window.reports("Possible matches: 0")
   expect window.app.has_unsaved_work()
 }
@@ -483,6 +483,10 @@ test "the help explains pasting, searching and the code's numbering" {
   for topic in ["A PD code looks like", "Paste a table", "After /", "c renumbers", "clipboard"] {
     expect later_pages.contains(topic)
   }
+}
+
+test "the help says that Del removes an entry" {
+  expect after("?").screen.contains("Del in the list  remove the entry")
 }
 
 test "the help explains the writhe and the Jones polynomial" {

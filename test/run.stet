@@ -106,7 +106,7 @@ fn main() {
     ("o{pasted(knots)}", "table of 3,000 knots"),
     ("y", "Added: 3000. Already there: 0. Taken: 0."),
     ("/_2999", "12_2999"),
-    ("\rxy", "Removed 12_2999."),
+    ("\r\x1b[3~y", "Removed 12_2999."),
     ("/_2998", "12_2998"),
     ("\r\r", "• 12_"),
   ])
