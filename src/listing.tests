@@ -3,7 +3,7 @@ import system { FakeDisk }
 import ./storage
 import ./window {
   Columns, Rows, Window, after, backspace, delete, down, end, entered, escape, in_notebook, kink,
-  knot_table, left, pasted, path, trefoil, up, with_two_knots, words_on, page_down,
+  knot_table, left, pasted, path, trefoil, twist, up, with_two_knots, words_on, page_down,
 }
 
 with Fs, Disk, FileInfo, FileControl = FakeDisk.new()
@@ -245,4 +245,24 @@ test "Del and Backspace ask to remove the entry, unless a search is being typed"
   window.press("\r{backspace}y")
   expect window.tells("Removed kink.") and window.listed().is_empty()
   expect storage.load(path).knots.keys() == ["trefoil"]
+}
+
+test "a narrow list has each short name whole, and all of its keys" {
+  lines = ["10_124: {twist(10)}", "10_125: {twist(10)}", "big twist: {twist(25)}"]
+  var window = after("o{pasted_lines(lines)}y", (40, 10))
+  for name in ["10_124", "10_125", "big twist"] {
+    expect window.selected() == name
+    for keys in ["Enter open  Del remove  / find", "Paste add a table  Esc close"] {
+      expect window.screen.contains(keys)
+    }
+
+    window.press(down)
+  }
+}
+
+test "a long name is whole in a wide list, and fills the row of a narrow one" {
+  names = ["left", "right"].map(side => "notebook p. 12, the second sketch from the top, {side}")
+  _ = after(names.map(name => "{kink}s{name}\rn").join(""))
+  for name in names { expect after("o").screen.contains("│ {name}  ") }
+  expect after("o", (40, 10)).screen.count("│ notebook p. 12, the second ske… ") == 2
 }
