@@ -129,7 +129,7 @@ pub fn Window.asks(self, text: Str) -> Bool {
 }
 
 // Returns the rows inside the dialog that has this title.
-fn Window.dialog_rows(self, title: Str) -> List<Text>? {
+pub fn Window.dialog_rows(self, title: Str) -> List<Text>? {
   (above, some(below)) = @screen.cut_text("╭ {title}") else return none
   border = (above.cut_last('\n').1 else above).char_count()
   var rows = List<Text>()
