@@ -30,6 +30,7 @@ The owner has settled these:
 14. A Jones polynomial is always exactly the one that its writhe and my bracket give.
 15. Every drawing of a knot has the same Jones polynomial, and its mirror image has that one with t^-1 for t.
 16. No plain text (printable characters, tabs and line breaks) ever removes an entry from my notebook, whether or not the terminal marks it as a paste. It takes Del or Backspace to bring up the question that `y` answers.
+17. The list never shortens a name that would fit in its row.
 
 ## Other rules
 - A label is any whole number from 0 to 2^63 - 1, and labels needn't be consecutive.
@@ -51,6 +52,7 @@ The owner has settled these:
 - Where a row doesn't fit, the cursor's column is whole. The room that's left goes to the columns on its left, nearest first, and then to those on its right. A label that's shortened, in the table or the picture, ends in "…".
 - A notice at the foot of the screen is shortened with "…" where it would crowd out the cursor's row.
 - A name that doesn't fit in the title is shortened with "…", to leave room for "(not saved)".
+- In the list, a name that doesn't fit fills its row and ends in "…". The counts of crossings and colorings get the room that a name leaves, and are shortened with "…" or left out.
 - The report goes back to its top at each change to the diagram, undo included, at `n`, and when a code is pasted or an entry is opened, even the same one. Otherwise it stays the same number of lines down, so a save that adds a match shifts what's below that.
 - Undo goes back as far as the last `n`, pasted code or opened entry. Removing an entry from the notebook, or adding a table, can't be undone.
 - In a code, `X` and `PD` are capitals, a label has no sign, and white space is any of Unicode's. Bare labels have no brackets around them, and no comma comes before the first label or crossing, or after the last.

@@ -99,6 +99,7 @@ Random diagrams are closed braids, and sketches that can be any flat diagram.
 - A code is read back as its rows with any brackets and spacing, and is refused without one of its brackets or labels.
 - The code that `c` gives follows the numbering rules, by a slow model. Pasted, it yields the diagram's results and then the same code again. That's tried on braids, and on sketches of up to 48 crossings.
 - All of a code can be read in any window of at least 40 columns and 10 rows, with nothing else on its rows and no crossing split.
+- A name in the list is whole if it fits in its row, and else fills the row and ends in "…". That's tried in windows of 16 to 140 columns.
 - No plain text removes an entry or asks to, on any screen, whether or not it's marked as a paste. Only `y` after your own Del or Backspace does.
 - After any search, Enter and Del act on the entry that's seen selected. After Del, the list keeps its search and its selection, even if the removal fails or another window has changed the notebook.
 - The notebook survives a power cut, a full disk and two copies of the program saving or adding tables at once. A table is added whole or not at all.

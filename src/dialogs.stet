@@ -8,6 +8,9 @@ import ./code_view
 // How much of the screen's height the notebook's list takes.
 const list_percent = 70
 
+// The fewest columns between a name in the list and its counts.
+const name_gap = 2
+
 const keys = [
   ("0-9", "type a strand's label"),
   ("Space Enter Tab", "enter it, and go on"),
@@ -177,9 +180,13 @@ fn entry_row(entry: Entry) {
     :known(known) => "{known.colorings} colorings"
   }
 
-  ui.row(gap: 2, () => {
-    ui.label(entry.name, width: :fill)
-    ui.label("{entry.crossings.size.with_noun("crossing", "crossings")}, {summary}", width: :fit)
+  counts = "{entry.crossings.size.with_noun("crossing", "crossings")}, {summary}"
+  ui.with_size(height: :fixed(1), (columns, _) => {
+    // The counts get what the name leaves. Cut to a bare "…", they'd make the name look shortened.
+    room = columns - tui.display_width(entry.name) - name_gap
+    if room <= 1 { return ui.label(entry.name) }
+    shown = tui.truncate(counts, room)
+    ui.label(entry.name + " ".repeat(name_gap + room - shown.char_count()) + shown)
   })
 }
 

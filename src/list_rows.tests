@@ -30,8 +30,10 @@ fn check_row(name: Name, keys: Str, counts: Str, size: (Int, Int)) {
   if tui.display_width(whole) > room {
     expect row.ends_with("…") and whole.starts_with(row.trim_suffix("…"))
 
-    // A wide character may leave one column over.
-    expect room - 1 <= tui.display_width(row) <= room
+    // A wide character may leave one column over, and a tab the blanks that it's drawn as.
+    left_out = whole.trim_prefix(row.trim_suffix("…"))
+    blanks = left_out.size - left_out.trim_start().size
+    expect room - 1 - blanks <= tui.display_width(row) <= room
     return
   }
 
