@@ -2,8 +2,8 @@
 import system { FakeDisk }
 import ./storage
 import ./window {
-  Columns, Rows, Window, after, backspace, delete, down, end, entered, escape, in_notebook, kink,
-  knot_table, left, pasted, path, trefoil, twist, up, with_two_knots, words_on, page_down,
+  Columns, Rows, Window, after, backspace, ctrl_h, delete, down, end, entered, escape, in_notebook,
+  kink, knot_table, left, pasted, path, trefoil, twist, up, with_two_knots, words_on, page_down,
 }
 
 with Fs, Disk, FileInfo, FileControl = FakeDisk.new()
@@ -235,14 +235,15 @@ test "x in the list only gives a notice that names Del" {
 
 test "Del and Backspace ask to remove the entry, unless a search is being typed" {
   var window = with_two_knots()
+  erase = each(backspace, ctrl_h)
   window.press("o{delete}")
   expect window.asks("Remove kink from the notebook?")
-  window.press("n/kx{backspace}")
+  window.press("n/kx{erase}")
   expect window.screen.contains("Find: k ") and window.listed() == ["kink"]
-  window.press("{backspace}{backspace}{delete}kx{left}{delete}")
+  window.press("{erase}{erase}{delete}kx{left}{delete}")
   expect window.screen.contains("Find: k ") and storage.load(path).knots.size == 2
 
-  window.press("\r{backspace}y")
+  window.press("\r{erase}y")
   expect window.tells("Removed kink.") and window.listed().is_empty()
   expect storage.load(path).knots.keys() == ["trefoil"]
 }

@@ -6,8 +6,9 @@ import ./mistakes
 import ./notebook { Name }
 import ./storage
 import ./window {
-  Columns, Digits, Rows, Window, after, backspace, click_first_row, delete, down, end, entered,
-  escape, home, in_notebook, kink, left, page_down, pasted, path, right, trefoil, up, words_on,
+  Columns, Digits, Rows, Window, after, backspace, click_first_row, ctrl_h, delete, down, end,
+  entered, escape, home, in_notebook, kink, left, page_down, pasted, path, right, trefoil, up,
+  words_on,
 }
 
 with Fs, Disk, FileInfo, FileControl = FakeDisk.new()
@@ -33,6 +34,11 @@ test "typing replaces an entry, and Backspace and Delete take one back" {
   expect entered("1 4 2 5 {home}79{backspace}8 ")[0].strands == [78, 4, 2, 5]
   expect entered("1 4 2 5 {backspace}{backspace}")[0].strands == [1, 4, 2, none]
   expect entered("1 4 2 5 {home}{delete}")[0].strands == [none, 4, 2, 5]
+}
+
+test "Ctrl-H, which some terminals send for Backspace, takes back a digit or an entry" {
+  expect entered("13{ctrl_h}2 ")[0].strands[0] == 12
+  expect entered("1 4 2 5 {ctrl_h}{ctrl_h}")[0].strands == [1, 4, 2, none]
 }
 
 test "a row that was begun by mistake goes away when it's cleared" {

@@ -17,6 +17,7 @@ pub const home = "\x1b[H"
 pub const end = "\x1b[F"
 pub const delete = "\x1b[3~"
 pub const backspace = "\x7f"
+pub const ctrl_h = "\x08"
 pub const click_first_row = "\x1b[<0;8;3M\x1b[<0;8;3m"
 pub const wheel_down = "\x1b[<65;8;3M"
 
