@@ -35,6 +35,7 @@ The owner has settled these:
 ## Other rules
 - A label is any whole number from 0 to 2^63 - 1, and labels needn't be consecutive.
 - A label counts once the cursor leaves it, or another key acts on it. Esc drops one that's half typed.
+- Ctrl-H is Backspace everywhere, since some terminals send that key as the byte 8.
 - A comma after a half-typed label does what Space does, and any other comma in the form does nothing. In a name, commas and spaces are ordinary characters.
 - A Space straight after any comma in the form does nothing. It acts as usual if another key or a paste came between them, or the mouse moved the cursor.
 - A form with no crossings isn't a finished diagram. A loop with no crossings is entered with a kink, as `1 1 2 2`.

@@ -95,6 +95,7 @@ Random diagrams are closed braids, and sketches that can be any flat diagram.
 - The whole report can be read in any window of at least 40 columns and 10 rows, however long the labels are.
 - So can the cell at the cursor and "(not saved)", after random keys and resizes, with long names and notices. A label that's shortened, in the table or the picture, ends in "…".
 - The report is at its top after a change, an undo, `n`, pasting a code or opening an entry, and other keys leave it where it was paged to.
+- Backspace does the same on every screen, whether the terminal sends it as the byte 127 or as Ctrl-H.
 - Labels that are ended by commas give the same form as those that are ended by Space.
 - A code is read back as its rows with any brackets and spacing, and is refused without one of its brackets or labels.
 - The code that `c` gives follows the numbering rules, by a slow model. Pasted, it yields the diagram's results and then the same code again. That's tried on braids, and on sketches of up to 48 crossings.

@@ -156,7 +156,12 @@ fn entry_keys(edit app: App, entry: Entry, listing: Listing) {
   if ui.is_pressed(:enter) { app.ask_to_leave(:open(chosen)) }
 
   // No character may do this, since a paste that the terminal doesn't mark arrives as keys.
-  if ui.is_pressed(:delete) or ui.is_pressed(:backspace) { app.dialog = :removing(chosen, listing) }
+  if ui.is_pressed(:delete) or is_backspace_pressed() { app.dialog = :removing(chosen, listing) }
+}
+
+// Some terminals send Backspace as Ctrl-H.
+fn is_backspace_pressed() -> Bool {
+  ui.is_pressed(:backspace) or ui.is_pressed(:char('h'), mods: :ctrl)
 }
 
 fn ask_to_remove(edit app: App, entry: Saved, take listing: Listing) {

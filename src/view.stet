@@ -121,6 +121,8 @@ fn press(edit app: App, key: Key, mods: tui.Mods, is_after_comma: Bool) -> Bool 
     return true
   }
 
+  // Some terminals send Backspace as Ctrl-H.
+  if key is :char('h') and mods is :ctrl { return press(edit app, :backspace, :plain, false) }
   if mods is not :plain { return false }
   match key {
     :char(char) if char.to_digit(10) is some(digit) => app.type_digit(digit)
