@@ -139,7 +139,7 @@ pub fn Window.dialog_rows(self, title: Str) -> List<Text>? {
     if cells[border] != '│' { break }
     var row = ""
     for cell in cells[border + 1..] {
-      if cell == '│' { break }
+      if cell is '│' | '┃' { break }
       row.push_char(cell)
     }
 
