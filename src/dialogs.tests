@@ -1,6 +1,6 @@
 // Finding and reading the help.
 import system { FakeDisk }
-import ./window { Window, after, page_down, words_on }
+import ./window { Columns, Rows, after, page_down, words_on }
 
 with Fs, Disk, FileInfo, FileControl = FakeDisk.new()
 
@@ -19,8 +19,6 @@ fn words_of_help(size: (Int, Int)) -> List<Text> {
   words_on(read.join(" ").replace("─", ""))
 }
 
-fn Window.last_line(self) -> Str { @screen.lines().last() else panic("the screen is empty") }
-
 test "the line of keys names the help at every width" {
   for columns in 40..=80 {
     expect after("", (columns, 10)).last_line().contains("? help")
@@ -31,4 +29,10 @@ test "the smallest window's help has the same words as a wide one's" {
   words = words_of_help((40, 10))
   expect words.join(" ").contains("save, open the notebook, start a new knot")
   expect words == words_of_help((80, 24))
+}
+
+// A line may break after a hyphen, so this leaves the spaces out.
+test "any window shows all of the help, in order" (columns: Columns, rows: Rows) {
+  written = keys.map(((key, meaning)) => "{key} {meaning}") + explanations + ["Esc close"]
+  expect words_of_help((columns, rows)).join("") == words_on(written.join(" ")).join("")
 }

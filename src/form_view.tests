@@ -125,7 +125,7 @@ const other_keys = [
   click_first_row,
 ]
 
-test "whatever is done in any window, the cell at the cursor and (not saved) can be read" (
+test "whatever is done in any window, the cursor's cell, (not saved) and ? help can be read" (
   columns: Columns,
   rows: Rows,
   steps: List<Step>,
@@ -146,6 +146,7 @@ test "whatever is done in any window, the cell at the cursor and (not saved) can
     if window.app.dialog is not none { window.press(escape) }
     expect_readable(window)
     expect window.title().ends_with(" (not saved)") == window.app.has_unsaved_work()
+    expect window.last_line().contains("? help") == window.app.notice.is_empty()
   }
 }
 

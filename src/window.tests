@@ -108,6 +108,8 @@ pub fn Window.tells(self, text: Str) -> Bool {
   words_on(footer.join(" ")).join(" ").contains(text)
 }
 
+pub fn Window.last_line(self) -> Str { @screen.lines().last() else panic("the screen is empty") }
+
 pub fn words_on(screen: Str) -> List<Text> {
   screen.replace("│", " ").replace("┃", " ").words().map(word => "{word}")
 }
