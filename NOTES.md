@@ -31,6 +31,7 @@ The owner has settled these:
 15. Every drawing of a knot has the same Jones polynomial, and its mirror image has that one with t^-1 for t.
 16. No plain text (printable characters, tabs and line breaks) ever removes an entry from my notebook, whether or not the terminal marks it as a paste. It takes Del or Backspace to bring up the question that `y` answers.
 17. The list never shortens a name that would fit in its row.
+18. In any window of at least 40 columns and 10 rows, I can read all of the help.
 
 ## Other rules
 - A label is any whole number from 0 to 2^63 - 1, and labels needn't be consecutive.
@@ -51,6 +52,7 @@ The owner has settled these:
 - `q`, `n`, pasting a code and opening an entry ask before discarding unsaved work, which includes a saved diagram whose entry has since been changed or removed, or whose notebook can't be read. After Ctrl-C or a signal, it's printed instead.
 - Where the report doesn't fit beside the table, it goes below. The picture of a crossing is left out of a short window.
 - Where a row doesn't fit, the cursor's column is whole. The room that's left goes to the columns on its left, nearest first, and then to those on its right. A label that's shortened, in the table or the picture, ends in "…".
+- The form's line of keys always includes "? help", and leaves out other keys from its end where they don't fit. A notice takes that line's place.
 - A notice at the foot of the screen is shortened with "…" where it would crowd out the cursor's row.
 - A name that doesn't fit in the title is shortened with "…", to leave room for "(not saved)".
 - In the list, a name that doesn't fit fills its row and ends in "…". The counts of crossings and colorings get the room that a name leaves, and are shortened with "…" or left out.

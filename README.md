@@ -94,6 +94,7 @@ Random diagrams are closed braids, and sketches that can be any flat diagram.
 - Two windows press random keys, which edit, undo, save, open, remove, paste codes and tables, search, show the code, start anew and quit, on a disk that's sometimes full, with a file that's sometimes cut short or loses its entries. After each key, the file, the form, the questions and the possible matches agree with a model. So no other entry is lost, unsaved work goes only after `y`, and a match is never shown as proof.
 - The whole report can be read in any window of at least 40 columns and 10 rows, however long the labels are.
 - So can the cell at the cursor and "(not saved)", after random keys and resizes, with long names and notices. A label that's shortened, in the table or the picture, ends in "…".
+- So can all of the help, and "? help" at the foot of the form, unless a notice is there.
 - The report is at its top after a change, an undo, `n`, pasting a code or opening an entry, and other keys leave it where it was paged to.
 - Backspace does the same on every screen, whether the terminal sends it as the byte 127 or as Ctrl-H.
 - Labels that are ended by commas give the same form as those that are ended by Space.

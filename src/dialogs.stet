@@ -71,7 +71,13 @@ pub fn show(edit app: App) {
 
 fn help(edit app: App) {
   ui.dialog("help", "Help (PgDn for more, Esc to close)", width: :fixed(66), () => {
-    for (key, meaning) in keys { ui.label("{key.pad_end(17)}{meaning}") }
+    for (key, meaning) in keys {
+      ui.row(() => {
+        ui.label(key, width: :fixed(17))
+        ui.text(meaning, width: :fill)
+      })
+    }
+
     ui.separator()
     ui.column(gap: 1, () => for paragraph in explanations { ui.text(paragraph) })
     if ui.is_pressed(:escape) or ui.is_pressed(:char('?')) { app.dialog = none }

@@ -36,3 +36,10 @@ test "any window shows all of the help, in order" (columns: Columns, rows: Rows)
   written = keys.map(((key, meaning)) => "{key} {meaning}") + explanations + ["Esc close"]
   expect words_of_help((columns, rows)).join("") == words_on(written.join(" ")).join("")
 }
+
+test "the line of keys has as many whole keys as fit" {
+  first = "0-9 label  Space next  u under"
+  expect after("", (40, 10)).last_line() == "{first}  ? help"
+  expect after("", (76, 10)).last_line() == "{first}  z undo  s save  o open  n new  ? help"
+  expect after("", (77, 10)).last_line() == "{first}  z undo  s save  o open  n new  ? help  q quit"
+}

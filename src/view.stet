@@ -7,7 +7,7 @@ import ./form_view
 import ./report { Line, Tone }
 
 const scroll_rows = 8
-const key_summary = "0-9 label  Space next  u under  z undo  s save  o open  n new  ? help  q quit"
+const main_keys = "0-9 label  Space next  u under  z undo  s save  o open  n new  ? help  q quit"
 
 // The longest label in parentheses, with the panel's border, padding and scrollbar.
 const min_report_width = 28
@@ -45,10 +45,10 @@ pub fn show(edit app: App) {
     form_width = form_view.width(app.form, app.findings.mistakes) + 2  // for the border
     if columns - form_width >= min_report_width {
       ui.row(height: :fill, () => show_panels(edit app, form_width, columns - form_width))
-      show_footer(app, rows, min_panel_height)
+      show_footer(app, columns, rows, min_panel_height)
     } else {
       ui.column(height: :fill, () => show_panels(edit app, columns, columns))
-      show_footer(app, rows, 2 * min_panel_height)
+      show_footer(app, columns, rows, 2 * min_panel_height)
     }
   })
 
@@ -78,11 +78,25 @@ fn show_panels(edit app: App, form_width: Size, report_width: Size) {
 
 // A notice always gets its first row, and only takes others that the panels can spare and that
 // the notebook's list doesn't cover.
-fn show_footer(app: App, rows: Size, panel_rows: Size) {
-  if app.notice.is_empty() { return ui.label(key_summary, style: Style { dim: true }) }
+fn show_footer(app: App, columns: Size, rows: Size, panel_rows: Size) {
+  if app.notice.is_empty() {
+    return ui.label(key_summary(columns), style: Style { dim: true })
+  }
+
   uncovered = if app.dialog is some(:browsing(_)) { dialogs.rows_below_list(rows) } else { rows }
   most_rows = max(min(rows - panel_rows, uncovered), 1)
   ui.column(height: :at_most(most_rows), () => ui.text(app.notice, style: Style { bold: true }))
+}
+
+// Keys that don't fit are left out from the end, except the help's, which leads to all the others.
+fn key_summary(columns: Size) -> Text {
+  var shown = main_keys.split_text("  ").list()
+  while shown.join("  ").size > columns {
+    last = shown.find_last_where(key => key != "? help") else break
+    _ = shown.remove(last)
+  }
+
+  shown.join("  ")
 }
 
 // The panel would cut a long title at its end, so the name is shortened here.
