@@ -14,7 +14,7 @@ fn wait_for(terminal: net.Conn, edit screen: tui.Pane, text: Str) {
 }
 
 // Runs the program, types each group of keys and waits for the text that goes with it, and quits.
-fn session(steps: [(Text, Text)]) {
+fn session(steps: [(Text, Text)], step_limit: Duration? = none) {
   program = settings.program("PROGRAM") else panic("PROGRAM isn't set")
   options = exec.Start {
     input: :terminal,
@@ -29,8 +29,11 @@ fn session(steps: [(Text, Text)]) {
   var screen = tui.Pane.new(80, 24, 0)
   wait_for(terminal, edit screen, "Crossings")
   for (keys, expected) in steps {
+    started = Clock.monotonic()
     terminal.add(keys.bytes)
     wait_for(terminal, edit screen, expected)
+    taken = Clock.monotonic() - started
+    if step_limit is some(limit) and taken >= limit { panic("it took {taken} to show {expected}") }
   }
 
   terminal.add("q".bytes)
@@ -68,6 +71,15 @@ fn braid_knot(switches: Int) -> Text {
 
 fn pasted(text: Str) -> Text { "\x1b[200~{text}\x1b[201~" }
 
+// Pasting a diagram that has a slip, and editing it, each have five seconds.
+fn paste_and_edit(code: Str) {
+  verdict = "This can't be a flat drawing."
+  session(
+    [(pasted(code), verdict), ("\x1b[Hu", "2nd+4th"), ("", verdict), ("ny", "Number the strands")],
+    step_limit: 5s,
+  )
+}
+
 fn main() {
   session([
     ("1 4 2 5 3 6 4 1 5 2 6 3 ", "Bracket: A^7 - A^3 - A^-5"),
@@ -99,6 +111,8 @@ fn main() {
     ("\x1b", "New knot (not saved)"),
     ("ny", "Number the strands"),
   ])
+
+  paste_and_edit("1 0" + twists(10_001).trim_prefix("0 1"))
 
   knots = List.filled_by(3000, index => "12_{index}: {braid_knot(index)}").join("\r")
   started = Clock.monotonic()
