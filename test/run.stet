@@ -1,6 +1,7 @@
 // Types into the built program, PROGRAM, on a terminal of its own, and checks what it draws.
 import exec
 import net
+import random
 import settings
 import tasks
 import extra/tui
@@ -71,6 +72,23 @@ fn braid_knot(switches: Int) -> Text {
 
 fn pasted(text: Str) -> Text { "\x1b[200~{text}\x1b[201~" }
 
+type Slip = swapped_labels | read_clockwise | wrong_label | all_jumbled
+
+// Returns the code of a twist whose rows are in a random order, with a slip in one of them or all.
+fn miscopied_twist(count: Int, slip: Slip, edit rng: random.Rng) -> Text {
+  var rows = twists(count).words().map(label => "{label}").chunks(4).map(row => copy row)
+  rng.shuffle(edit rows)
+  at = rng.below(count)
+  match slip {
+    :swapped_labels => rows[at].swap(0, 1)
+    :read_clockwise => rows[at].swap(1, 3)
+    :wrong_label => rows[at][0] = rows[at][2]
+    :all_jumbled => for edit row in rows { rng.shuffle(edit row) }
+  }
+
+  rows.map(row => row.join(" ")).join(" ")
+}
+
 // Pasting a diagram that has a slip, and editing it, each have five seconds.
 fn paste_and_edit(code: Str) {
   verdict = "This can't be a flat drawing."
@@ -113,6 +131,10 @@ fn main() {
   ])
 
   paste_and_edit("1 0" + twists(10_001).trim_prefix("0 1"))
+  var rng = random.new(1)
+  for count in [1000, 10_001] {
+    for slip in Slip.all { paste_and_edit(miscopied_twist(count, slip, edit rng)) }
+  }
 
   knots = List.filled_by(3000, index => "12_{index}: {braid_knot(index)}").join("\r")
   started = Clock.monotonic()
