@@ -42,7 +42,7 @@ The owner has settled these:
 - A form with no crossings isn't a finished diagram. A loop with no crossings is entered with a kink, as `1 1 2 2`.
 - A partial diagram is flat if some way of filling its blanks and adding crossings would finish it.
 - Where strands can't all be drawn, the one whose second end is lower in the form gets the `!`, and regions are traced without it.
-- When a strand can't be drawn, a crossing gets a `?` only if removing it would leave no mistake at all. If reversing some of those would too, only they get it.
+- When a strand can't be drawn, a crossing gets a `?` only if removing it would leave no mistake at all. If reversing some of those would too, only they get it. Above 1,000 crossings none does, and the report says so. The verdict and the `!` marks are the same at every size.
 - A label that's used three times or more joins nothing until that's mended.
 - Each separate piece of a diagram has its regions listed as if it were alone on the sphere.
 - Unfinished and impossible diagrams can be saved, but never match. A saved knot is listed among its own matches.

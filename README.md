@@ -18,7 +18,7 @@ For a left-handed trefoil, type `1 4 2 5 3 6 4 1 5 2 6 3` and Space:
 
 Press `s` to save it under a name, `o` to open the notebook, `n` for a new knot and `q` to quit. `?` lists all the keys.
 
-- `!` marks an entry that can't be drawn along with the others, and `?` a crossing that may be the cause. To see both, type `1 5 2 4 3 6 4 1 5 2 6 3` and Space, in which the first crossing was read clockwise. Home and then `r` mends it.
+- `!` marks an entry that can't be drawn along with the others, and `?` a crossing that may be the cause. To see both, type `1 5 2 4 3 6 4 1 5 2 6 3` and Space, in which the first crossing was read clockwise. Home and then `r` mends it. Above 1,000 crossings the `?` hints are left out, since finding them could take minutes, and the report says so.
 - The bracket of a plain circle is 1. The normalized bracket is the bracket times (-A^3)^-w, where w adds up the signs of the crossings at which a loop meets itself. It's the same for every drawing. For a knot, it's the Jones polynomial with A^-4 for t.
 - The writhe adds up the signs of all the crossings, with the loops directed as `c` directs them. A crossing is +1 if, looking along its under-strand, the over-strand runs from left to right, and else -1.
 - The Jones polynomial is the bracket times (-A^3)^-w, where w is that writhe, with t for A^-4. It's written from the lowest power to the highest, and a power that isn't whole is in halves, as in `t^(-7/2)`.
@@ -105,7 +105,7 @@ Random diagrams are closed braids, and sketches that can be any flat diagram.
 - No plain text removes an entry or asks to, on any screen, whether or not it's marked as a paste. Only `y` after your own Del or Backspace does.
 - After any search, Enter and Del act on the entry that's seen selected. After Del, the list keeps its search and its selection, even if the removal fails or another window has changed the notebook.
 - The notebook survives a power cut, a full disk and two copies of the program saving or adding tables at once. A table is added whole or not at all.
-- The built program adds 3,000 knots of 12 crossings in under five seconds.
+- The built program adds 3,000 knots of 12 crossings in under five seconds. It takes less than that to check a miscopied diagram of 1,000 or 10,001 crossings, when it's pasted and after an edit.
 
 Outside the bracket, overflow is checked at run time, so the count of colorings or a power can't wrap around.
 

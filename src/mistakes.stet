@@ -5,6 +5,9 @@ import ./flatness { Blocked }
 import ./sphere
 import ./wiring { End, Wiring, label_at }
 
+// The search for suspects may check the whole diagram again for each crossing.
+pub const max_crossings_for_hints = 1000
+
 pub data Overused { label: Label, ends: List<End> }
 
 pub data Mistakes {
@@ -14,6 +17,8 @@ pub data Mistakes {
   suspects: List<Size>,
   // Those of the suspects that fit when they're read the other way round.
   reversed: List<Size>,
+  // A strand is blocked, but the diagram is too large to look for suspects.
+  is_too_large_for_hints: Bool,
 }
 
 pub fn find(crossings: [Crossing]) -> Mistakes {
@@ -30,13 +35,21 @@ pub fn find(crossings: [Crossing]) -> Mistakes {
   joined = Wiring.of(crossings)
   proof nothing_to_blame(crossings, joined.mates)
 
-  // The wiring leaves out labels that are used too often, so it only narrows the search.
-  suspects = flatness.suspects(joined).filter(index => fits_without(crossings, index))
+  blocked = flatness.blocked_strands(joined)
+  is_too_large_for_hints = not blocked.is_empty() and crossings.size > max_crossings_for_hints
+  suspects: List<Size> = if is_too_large_for_hints {
+    []
+  } else {
+    // The wiring leaves out labels that are used too often, so it only narrows the search.
+    flatness.suspects(joined).filter(index => fits_without(crossings, index))
+  }
+
   Mistakes {
     overused: overused_labels(crossings),
-    blocked: flatness.blocked_strands(joined),
+    blocked,
     reversed: suspects.filter(index => fits_reversed(crossings, index)),
     suspects,
+    is_too_large_for_hints,
   }
 }
 

@@ -80,6 +80,9 @@ fn mistake_lines(crossings: [Crossing], found: Mistakes) -> List<Line> {
   } else if not found.suspects.is_empty() {
     text = "? The rest fit without crossing {numbers(found.suspects, " or ")}."
     lines.push(Line { text, tone: :hint })
+  } else if found.is_too_large_for_hints {
+    limit = mistakes.max_crossings_for_hints.with_commas()
+    lines.push(Line { text: "The ? hints are left out above {limit} crossings.", tone: :muted })
   }
 
   for overused in found.overused {

@@ -1,8 +1,10 @@
-// The writhe and the Jones polynomial, as the report shows them.
+// The writhe, the Jones polynomial and the hints, as the report shows them.
 import random
 import system { FakeDisk }
 import ./samples { SketchSize, relabeled, sketch }
-import ./window { Window, after, down, home, kink, page_down, pasted, trefoil }
+import ./window {
+  Window, after, down, end, home, kink, page_down, pasted, trefoil, twist, up, words_on,
+}
 
 with Fs, Disk, FileInfo, FileControl = FakeDisk.new()
 
@@ -86,4 +88,47 @@ test "renumbering changes no word of the results" (size: SketchSize, seed: u64) 
   var numbers: List<Int> = List.filled_by(4 * original.size, label => label), rng = random.new(seed)
   rng.shuffle(edit numbers)
   expect verdict_on(relabeled(original, label => numbers[label])) == verdict_on(original)
+}
+
+const no_hints = "The ? hints are left out above 1,000 crossings."
+
+fn with_swapped_twist(count: Size) -> Window {
+  after(pasted("1 0" + twist(count).trim_prefix("0 1")), (120, 24))
+}
+
+// Returns the row's number and its four entries, with their marks, if the row is in view.
+fn Window.marked_row(self, number: Int) -> Text? {
+  rows = @table_rows().map(row => words_on(row).first_items(5).join(" "))
+  rows.first_where(row => row.trim_prefix("?").starts_with("{number} "))
+}
+
+test "a swap in a small twist gives every crossing a ?" {
+  window = with_swapped_twist(11)
+  expect window.marked_row(1) == "?1 !1 !0 3 2" and window.marked_row(11) == "?11 20 21 !1 !0"
+  for number in 1..=11 { expect window.marked_row(number)?.starts_with("?") == true }
+  expect not window.reports(no_hints)
+}
+
+test "a swap in a huge twist has the same verdict and ! marks, and no ?" {
+  var window = with_swapped_twist(10_001)
+  for keys in ["", "{home}u{end}"] {
+    window.press(keys)
+    expect window.reports("This can't be a flat drawing. {no_hints} ! Strand")
+    expect window.marked_row(10_001) == "10001 20000 20001 !1 !0"
+    window.press(home)
+    expect window.marked_row(1) == "1 !1 !0 3 2"
+  }
+}
+
+test "hints are given up to 1,000 crossings, and only missed where a strand can't be drawn" {
+  kinks = List.filled_by(2000, index => "{10 + index} {10 + index} ").join("")
+  var window = after(pasted(kinks), (120, 24))
+  window.press(kink)
+  expect window.reports("Finished") and not window.reports(no_hints)
+  window.press("{end}{up}1 1 1 2 ")
+  expect window.reports("Strand 1 is used 3 times") and not window.reports(no_hints)
+  window.press("{end}{up}1 2 1 2 ")
+  expect window.reports(no_hints) and window.app.findings.mistakes.likely_crossings().is_empty()
+  window.press("{home}x")
+  expect window.reports("? The rest fit without crossing 1000.") and not window.reports(no_hints)
 }
