@@ -13,6 +13,8 @@ pub data Overused { label: Label, ends: List<End> }
 pub data Mistakes {
   overused: List<Overused>,
   blocked: List<Blocked>,
+  // The ends of both. Every end of the diagram is looked up here, and thousands may be blamed.
+  blamed: Set<End>,
   // If a strand is blocked, the crossings without which there would be no mistake at all.
   suspects: List<Size>,
   // Those of the suspects that fit when they're read the other way round.
@@ -35,7 +37,7 @@ pub fn find(crossings: [Crossing]) -> Mistakes {
   joined = Wiring.of(crossings)
   proof nothing_to_blame(crossings, joined.mates)
 
-  blocked = flatness.blocked_strands(joined)
+  (overused, blocked) = (overused_labels(crossings), flatness.blocked_strands(joined))
   is_too_large_for_hints = not blocked.is_empty() and crossings.size > max_crossings_for_hints
   suspects: List<Size> = if is_too_large_for_hints {
     []
@@ -45,7 +47,8 @@ pub fn find(crossings: [Crossing]) -> Mistakes {
   }
 
   Mistakes {
-    overused: overused_labels(crossings),
+    blamed: blamed_ends(overused, blocked),
+    overused,
     blocked,
     reversed: suspects.filter(index => fits_reversed(crossings, index)),
     suspects,
@@ -93,6 +96,15 @@ fn overused_labels(crossings: [Crossing]) -> List<Overused> {
     .filter_map((label, ends) => if ends.size > 2 { Overused { label, ends } } else { none })
 }
 
+fn blamed_ends(overused: [Overused], blocked: [Blocked]) -> Set<End> {
+  claim if overused.is_empty() and blocked.is_empty() { result.is_empty() }
+
+  var ends = Set<End>()
+  for label in overused { ends.extend(label.ends) }
+  for strand in blocked { ends.extend([strand.first, strand.second]) }
+  ends
+}
+
 fn fits(crossings: [Crossing]) -> Bool {
   overused_labels(crossings).is_empty() and flatness.is_flat(Wiring.of(crossings))
 }
@@ -109,10 +121,7 @@ fn fits_reversed(crossings: [Crossing], index: Size) -> Bool {
 
 pub fn Mistakes.is_empty(self) -> Bool { @overused.is_empty() and @blocked.is_empty() }
 
-pub fn Mistakes.blames(self, end: End) -> Bool {
-  @overused.any(label => label.ends.has(end))
-    or @blocked.any(strand => strand.first == end or strand.second == end)
-}
+pub fn Mistakes.blames(self, end: End) -> Bool { @blamed.has(end) }
 
 // Reading a crossing clockwise is such an easy slip that it's preferred to other explanations.
 pub fn Mistakes.likely_crossings(self) -> [Size] {

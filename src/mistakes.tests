@@ -43,6 +43,15 @@ fn miscopied(take crossings: List<Crossing>, seed: u64) -> List<Crossing> {
   crossings
 }
 
+test "the ends that are blamed are those of the mistakes" (size: SketchSize, seed: u64) {
+  found = find(miscopied(recopied(sketch(size, seed), seed), seed))
+  for end in 0..4 * size {
+    is_overused = found.overused.any(label => label.ends.has(end))
+    is_blocked = found.blocked.any(strand => strand.first == end or strand.second == end)
+    expect found.blames(end) == (is_overused or is_blocked)
+  }
+}
+
 test "a hint is given exactly when following it leaves no mistake" (size: SketchSize, seed: u64) {
   crossings = miscopied(recopied(sketch(size, seed), seed), seed)
   found = find(crossings)

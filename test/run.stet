@@ -91,7 +91,7 @@ fn miscopied_twist(count: Int, slip: Slip, edit rng: random.Rng) -> Text {
 
 // Pasting a diagram that has a slip, and editing it, each have five seconds.
 fn paste_and_edit(code: Str) {
-  verdict = "This can't be a flat drawing."
+  verdict = "This can't be a flat"  // The line wraps here beside labels of six digits.
   session(
     [(pasted(code), verdict), ("\x1b[Hu", "2nd+4th"), ("", verdict), ("ny", "Number the strands")],
     step_limit: 5s,
@@ -135,6 +135,9 @@ fn main() {
   for count in [1000, 10_001] {
     for slip in Slip.all { paste_and_edit(miscopied_twist(count, slip, edit rng)) }
   }
+
+  // This has about as many ! marks as crossings.
+  paste_and_edit(miscopied_twist(50_001, :all_jumbled, edit rng))
 
   knots = List.filled_by(3000, index => "12_{index}: {braid_knot(index)}").join("\r")
   started = Clock.monotonic()
