@@ -1,8 +1,7 @@
 # Notes
 
 ## Open questions about the spec
-- Do you want a writhe and a Jones polynomial for links where they'd depend on the numbering? `c` directs loops by their labels, so `6 1 7 2 8 3 5 4 2 5 3 6 4 7 1 8` has the writhe -4, and 4 once you swap the labels 2 and 4. That would break rule 3 and SPEC.md, so on just such diagrams the report gives neither line, and says why. To have them, you'd need to exempt these two lines from rule 3, or have a way to enter directions.
-- Is rule 15 only for knots, and not for links? It's taken that way. `c` directs a loop of two strands by how its row is written, so the Hopf link has the writhe -2 as `4 1 3 2 2 3 1 4`, and 2 as `4 1 3 2 1 4 2 3`, each with its own Jones polynomial. No renumbering changes those, so they're given.
+- On a terminal that doesn't mark pastes, may pasted text replace an entry's diagram? It's taken that it may, as part of saving the form, though rule 13 forbids it elsewhere. A table's line break opens the selected entry, its next line edits the form, and an `s` just before a later line break saves that under the entry's name, with no question. To rule it out, saving would need a key that isn't a character, as removing has.
 
 The owner has settled these:
 - "Small" means 24 crossings or fewer. A larger diagram is still traced, checked and saved, but has no results.
@@ -12,6 +11,8 @@ The owner has settled these:
 - If another program empties or removes the notebook, the next save starts a new one, with no offer to restore.
 - The program asks before discarding a saved diagram whose entry has since been changed or removed.
 - `c` leaves a half-typed label as it is, though the code is that of the diagram with it.
+- A link whose writhe would change with its numbering gets neither the writhe nor the Jones polynomial.
+- Rule 15 is for knots alone. A link and its mirror image can show the same Jones polynomial.
 
 ## Rules that must always hold
 1. A diagram is called finished only if it uses every strand label exactly twice and can be drawn on a sphere.

@@ -23,6 +23,7 @@ Press `s` to save it under a name, `o` to open the notebook, `n` for a new knot 
 - The writhe adds up the signs of all the crossings, with the loops directed as `c` directs them. A crossing is +1 if, looking along its under-strand, the over-strand runs from left to right, and else -1.
 - The Jones polynomial is the bracket times (-A^3)^-w, where w is that writhe, with t for A^-4. It's written from the lowest power to the highest, and a power that isn't whole is in halves, as in `t^(-7/2)`.
 - **Some links get neither line,** and the report says why. `c` directs a loop of more than two strands by its labels, so where loops are linked, renumbering could change the writhe, and results never depend on your numbering. Every knot gets both, and so does every link whose linking numbers are all 0. A loop of two strands is directed by how its rows are written, so the Hopf link of two crossings gets both too, for those directions.
+- **A link and its mirror image can show the same Jones polynomial,** since their loops may be directed differently. The Hopf link `4 1 3 2 3 1 4 2` with `u` on its second row has -t^(1/2) - t^(5/2), and still has it after `u` on both rows. Only for a knot does every drawing have the same polynomial, and its mirror image that one with t^-1 for t.
 - An entry is a possible match if it has the same number of loops, number of colorings and normalized bracket, or those of your knot's mirror image. Different knots can match, so that's never proof.
 
 ## PD codes

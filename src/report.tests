@@ -29,6 +29,13 @@ test "the trefoil's writhe and Jones polynomial follow each switch of a crossing
   expect window.gives("3", "t + t^3 - t^4")
 }
 
+test "a link and its mirror image can show the same Jones polynomial, as README.md warns" {
+  var window = after("4 1 3 2 3 1 4 2u ")
+  expect window.gives("2", "-t^(1/2) - t^(5/2)")
+  window.press("{home}u{down}u")
+  expect window.gives("2", "-t^(1/2) - t^(5/2)")
+}
+
 const five_two = "X[1,4,2,5] X[3,8,4,9] X[5,10,6,1] X[9,6,10,7] X[7,2,8,3]"
 
 test "pasted knots and links have the Jones polynomials of the tables" {
