@@ -1,7 +1,7 @@
 import ./crossing { Crossing }
-import ./samples { SketchSize, Twist, closed_braid, diagram, labels_of, sketch }
+import ./samples { SketchSize, Twist, closed_braid, labels_of, sketch, wired }
 
-fn written(code: Str) -> Text { of(Wiring.of(diagram(code))).text() }
+fn written(code: Str) -> Text { of(wired(code)).text() }
 
 expect written("1 1 2 2") == "-A^3"
 expect written("1 2 2 1") == "-A^-3"

@@ -1,4 +1,4 @@
-import ./samples { Twist, closed_braid, diagram }
+import ./samples { closed_braid, diagram, known, twist }
 
 fn notebook_of(knots: [(Str, List<Crossing>)]) -> Notebook {
   var book = Notebook.new()
@@ -7,13 +7,12 @@ fn notebook_of(knots: [(Str, List<Crossing>)]) -> Notebook {
 }
 
 fn matches_for(book: Notebook, crossings: [Crossing]) -> List<(Text, Likeness)> {
-  :known(mine) = results.of(crossings) else panic("it has no results")
-  possible_matches(entries(book), mine).map(found => ("{found.name}", found.likeness))
+  possible_matches(entries(book), known(crossings)).map(found => ("{found.name}", found.likeness))
 }
 
 test "other drawings of a knot and its mirror image are listed, and nothing else" {
   book = notebook_of([
-    ("right", closed_braid(List.filled(3, Twist { lane: 0, is_positive: true }))),
+    ("right", closed_braid(List.filled(3, twist(0)))),
     ("left, with a kink", diagram("1 4 2 5, 3 6 4 7, 5 2 6 3, 7 1 8 8")),
     ("figure eight", diagram(samples.figure_eight)),
     ("draft", diagram("1 4 2 5, 3 6 4 1")),

@@ -1,7 +1,7 @@
 import ./crossing { Crossing }
-import ./samples { SketchSize, Twist, closed_braid, diagram, labels_of, sketch }
+import ./samples { SketchSize, Twist, closed_braid, labels_of, sketch, wired }
 
-fn counted(code: Str) -> Int { count(Wiring.of(diagram(code))) }
+fn counted(code: Str) -> Int { count(wired(code)) }
 
 expect counted(samples.left_trefoil) == 9
 expect counted(each(samples.figure_eight, samples.hopf_link, samples.borromean_rings)) == 3

@@ -1,9 +1,7 @@
 import random
 import ./crossing { Crossing }
-import ./samples { SketchSize, Twist, closed_braid, diagram, recopied, sketch }
+import ./samples { SketchSize, Twist, closed_braid, diagram, recopied, sketch, wired }
 import ./tracing
-
-fn wired(code: Str) -> Wiring { Wiring.of(diagram(code)) }
 
 expect is_finished(wired(each(samples.left_trefoil, samples.borromean_rings, "0 0 7 7")))
 expect not is_finished(Wiring.of([]))

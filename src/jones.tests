@@ -1,18 +1,11 @@
-import ./samples { Lane, SketchSize, Twist, closed_braid, diagram, recopied, sketch }
+import ./samples { SketchSize, Twist, closed_braid, diagram, known, recopied, sketch, twist }
 import ./tracing
-
-fn known(crossings: [Crossing]) -> Results {
-  :known(found) = results.of(crossings) else panic("it has no results")
-  found
-}
 
 fn jones_of(crossings: [Crossing]) -> Jones? { of(crossings, known(crossings)) }
 
 fn text_of(crossings: [Crossing]) -> Text {
   (jones_of(crossings) else panic("it has no Jones polynomial")).in_a.text_in_t()
 }
-
-fn twist(lane: Lane, is_positive: Bool = true) -> Twist { Twist { lane, is_positive } }
 
 // These are from the knot tables, and from the formula for a torus knot.
 expect text_of(diagram(samples.hopf_link)) == "-t^(-5/2) - t^(-1/2)"

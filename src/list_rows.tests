@@ -3,7 +3,7 @@ import system { FakeDisk }
 import extra/tui
 import ./notebook { Name }
 import ./storage
-import ./window { Rows, after, entered, kink, path, pasted, twist }
+import ./window { Rows, after, entered, kink, path, pasted, twisted_pair }
 
 with Fs, Disk, FileInfo, FileControl = FakeDisk.new()
 
@@ -51,7 +51,7 @@ test "a name of any length is whole if it fits in its row, and else fills it" {
   (keys, counts) = each(
     (kink, "1 crossing, 3 colorings"),
     ("1 1 ", "1 crossing, not finished"),
-    (pasted(twist(25)), "25 crossings, too large for results"),
+    (pasted(twisted_pair(25)), "25 crossings, too large for results"),
   )
   columns = each(40, 80)
   for length in 1..columns { check_row("k".repeat(length), keys, counts, (columns, 10)) }

@@ -3,7 +3,8 @@ import system { FakeDisk }
 import ./storage
 import ./window {
   Columns, Rows, Window, after, backspace, ctrl_h, delete, down, end, entered, escape, in_notebook,
-  kink, knot_table, left, pasted, path, trefoil, twist, up, with_two_knots, words_on, page_down,
+  kink, knot_table, left, pasted, path, trefoil, twisted_pair, up, with_two_knots, words_on,
+  page_down,
 }
 
 with Fs, Disk, FileInfo, FileControl = FakeDisk.new()
@@ -249,7 +250,11 @@ test "Del and Backspace ask to remove the entry, unless a search is being typed"
 }
 
 test "a narrow list has each short name whole, and all of its keys" {
-  lines = ["10_124: {twist(10)}", "10_125: {twist(10)}", "big twist: {twist(25)}"]
+  lines = [
+    "10_124: {twisted_pair(10)}",
+    "10_125: {twisted_pair(10)}",
+    "big twist: {twisted_pair(25)}",
+  ]
   var window = after("o{pasted_lines(lines)}y", (40, 10))
   for name in ["10_124", "10_125", "big twist"] {
     expect window.selected() == name

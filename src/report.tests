@@ -3,7 +3,7 @@ import random
 import system { FakeDisk }
 import ./samples { SketchSize, relabeled, sketch }
 import ./window {
-  Window, after, down, end, home, kink, page_down, pasted, trefoil, twist, up, words_on,
+  Window, after, down, end, home, kink, page_down, pasted, trefoil, twisted_pair, up, words_on,
 }
 
 with Fs, Disk, FileInfo, FileControl = FakeDisk.new()
@@ -100,7 +100,7 @@ test "renumbering changes no word of the results" (size: SketchSize, seed: u64) 
 const no_hints = "The ? hints are left out above 1,000 crossings."
 
 fn with_swapped_twist(count: Size) -> Window {
-  after(pasted("1 0" + twist(count).trim_prefix("0 1")), (120, 24))
+  after(pasted("1 0" + twisted_pair(count).trim_prefix("0 1")), (120, 24))
 }
 
 // Returns the row's number and its four entries, with their marks, if the row is in view.

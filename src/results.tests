@@ -1,11 +1,4 @@
-import ./samples { Lane, SketchSize, Twist, closed_braid, diagram, recopied, sketch }
-
-fn known(crossings: [Crossing]) -> Results {
-  :known(results) = of(crossings) else panic("it has no results")
-  results
-}
-
-fn twist(lane: Lane, is_positive: Bool = true) -> Twist { Twist { lane, is_positive } }
+import ./samples { SketchSize, Twist, closed_braid, diagram, known, recopied, sketch, twist }
 
 // With A^-4 for q, these are the Jones polynomials of the knot tables.
 expect known(diagram(samples.left_trefoil)).normalized.text() == "-A^16 + A^12 + A^4"

@@ -1,6 +1,8 @@
 // Diagrams for the tests: some from the knot tables, and any number of braids and sketches.
 import random
 import ./crossing { Crossing, Label }
+import ./results { Results }
+import ./wiring { Wiring }
 
 // Reads the notation of the knot tables, in which the first and third strands pass underneath.
 // Commas separate the crossings, and _ is a blank entry.
@@ -15,6 +17,13 @@ pub fn diagram(code: Str) -> List<Crossing> {
   })
 }
 
+pub fn wired(code: Str) -> Wiring { Wiring.of(diagram(code)) }
+
+pub fn known(crossings: [Crossing]) -> Results {
+  :known(found) = results.of(crossings) else panic("it has no results")
+  found
+}
+
 pub const left_trefoil = "1 4 2 5, 3 6 4 1, 5 2 6 3"
 pub const figure_eight = "4 2 5 1, 8 6 1 5, 6 3 7 4, 2 7 3 8"
 pub const hopf_link = "4 1 3 2, 2 3 1 4"
@@ -24,6 +33,8 @@ pub const borromean_rings = "6 1 7 2, 12 8 9 7, 4 12 1 11, 10 5 11 6, 8 4 5 3, 2
 // A braid has five strings, and a twist crosses the one in `lane` with the next.
 pub data Twist { lane: Lane, is_positive: Bool }
 pub type Lane = Int where 0 <= it <= 3
+
+pub fn twist(lane: Lane, is_positive: Bool = true) -> Twist { Twist { lane, is_positive } }
 
 // Joins the top of a braid to its bottom, which always gives a flat drawing. A string that no twist
 // touches is left out.

@@ -1,6 +1,4 @@
-import ./samples { Twist, closed_braid, diagram }
-
-fn wired(code: Str) -> Wiring { Wiring.of(diagram(code)) }
+import ./samples { Twist, closed_braid, wired }
 
 fn region_sizes(code: Str) -> List<Int> {
   regions(wired(code)).map(region => region.border.size).sorted()

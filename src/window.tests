@@ -25,7 +25,7 @@ pub const trefoil = "1 4 2 5 3 6 4 1 5 2 6 3 "
 pub const kink = "1 1 2 2 "
 
 // The code of two strings that twist around each other this many times.
-pub fn twist(count: Size) -> Text {
+pub fn twisted_pair(count: Size) -> Text {
   List.filled_by(4 * count, at => "{(2 * (at / 4) + [0, 1, 3, 2][at % 4]) % (2 * count)}").join(" ")
 }
 

@@ -10,7 +10,7 @@ expect writhe_of(diagram(samples.borromean_rings)) == 0
 
 test "a link has no writhe if renumbering it would give another" {
   link = diagram(samples.solomons_link)
-  expect by_hand(link) == -4 and by_hand(swapped(link, 2, 4)) == 4
+  expect writhe_by_hand(link) == -4 and writhe_by_hand(swapped(link, 2, 4)) == 4
   expect writhe_of(link) is none
 }
 
@@ -23,17 +23,17 @@ test "a loop through two rings has a writhe only if their signs cancel" {
   (last_row, writhe) = each(("7 1 8 4", none), ("8 4 7 1", some(0)))
   chain = diagram("1 5 2 6, 5 3 6 2, 3 7 4 8, {last_row}")
   expect writhe_of(chain) == writhe
-  check(chain)
+  check_writhe(chain)
 }
 
-fn code_of(crossings: [Crossing]) -> List<[Label; 4]> {
+fn rows_of_code(crossings: [Crossing]) -> List<[Label; 4]> {
   numbering.as_in_tables(crossings) else panic("it has no code")
 }
 
 // The owner's definition, read from the code that `c` gives. In a row, the under-strand goes from
 // the first label to the third, with the fourth on its left.
-fn by_hand(crossings: [Crossing]) -> Int {
-  rows = code_of(crossings)
+fn writhe_by_hand(crossings: [Crossing]) -> Int {
+  rows = rows_of_code(crossings)
   List.filled_by(rows.size, row => if goes_in(rows, row, 3) { 1 } else { -1 }).sum()
 }
 
@@ -69,31 +69,31 @@ fn neighbors(crossings: [Crossing]) -> List<(Int, Int)> {
 
 // A crossing has at most two loops, so if any renumbering changes the writhe, one that reverses
 // one or two loops does.
-fn check(crossings: [Crossing]) {
-  var found = Set.of([by_hand(crossings)])
+fn check_writhe(crossings: [Crossing]) {
+  var found = Set.of([writhe_by_hand(crossings)])
   swaps = neighbors(crossings)
   for index, (a, b) in swaps {
     once = swapped(crossings, a, b)
-    found.add(by_hand(once))
-    for (c, d) in swaps[..index] { found.add(by_hand(swapped(once, c, d))) }
+    found.add(writhe_by_hand(once))
+    for (c, d) in swaps[..index] { found.add(writhe_by_hand(swapped(once, c, d))) }
   }
 
-  expect writhe_of(crossings) == if found.size == 1 { by_hand(crossings) } else { none }
+  expect writhe_of(crossings) == if found.size == 1 { writhe_by_hand(crossings) } else { none }
 }
 
 test "a sketch has its code's writhe, unless a renumbering changes that" (
   size: SketchSize,
   seed: u64,
 ) {
-  check(recopied(sketch(each(size, 1 + size % 6), seed), seed))
+  check_writhe(recopied(sketch(each(size, 1 + size % 6), seed), seed))
 }
 
 test "so does a braid" (first: Twist, rest: List<Twist>, seed: u64) {
-  check(recopied(closed_braid([first] + rest.first_items(each(5, 23))), seed))
+  check_writhe(recopied(closed_braid([first] + rest.first_items(each(5, 23))), seed))
 }
 
 test "so does a chain of rings, however its rows are written" (turns: [Bool; 4], seed: u64) {
   rings = each(2..=5)
   twists = List.filled_by(2 * (rings - 1), at => Twist { lane: at / 2, is_positive: turns[at / 2] })
-  check(recopied(closed_braid(twists), seed))
+  check_writhe(recopied(closed_braid(twists), seed))
 }

@@ -45,7 +45,7 @@ fn session(steps: [(Text, Text)], step_limit: Duration? = none) {
 }
 
 // Returns the keys that enter two strings which twist around each other this many times.
-fn twists(count: Int) -> Text {
+fn twisted_pair(count: Int) -> Text {
   var keys = ""
   for index in 0..count {
     next = (index + 1) % count
@@ -76,7 +76,7 @@ type Slip = swapped_labels | read_clockwise | wrong_label | all_jumbled
 
 // Returns the code of a twist whose rows are in a random order, with a slip in one of them or all.
 fn miscopied_twist(count: Int, slip: Slip, edit rng: random.Rng) -> Text {
-  var rows = twists(count).words().map(label => "{label}").chunks(4).map(row => copy row)
+  var rows = twisted_pair(count).words().map(label => "{label}").chunks(4).map(row => copy row)
   rng.shuffle(edit rows)
   at = rng.below(count)
   match slip {
@@ -110,11 +110,11 @@ fn main() {
   // The notebook outlasts the program. The others are the largest diagram that has results, and one
   // that's larger than anybody would draw.
   session([
-    (twists(3), "• trefoil"),
-    ("ny{twists(24)}", "Bracket: -A^70 + A^66"),
+    (twisted_pair(3), "• trefoil"),
+    ("ny{twisted_pair(24)}", "Bracket: -A^70 + A^66"),
     ("", "No writhe or Jones polynomial"),
-    ("ny{twists(23)}", "Writhe: -23"),
-    ("ny{twists(300)}", "only computed for up to 24"),
+    ("ny{twisted_pair(23)}", "Writhe: -23"),
+    ("ny{twisted_pair(300)}", "only computed for up to 24"),
     ("slong\r", "Saved as long."),
   ])
 
@@ -123,14 +123,14 @@ fn main() {
     (pasted("1 4 2 5{" ".repeat(17 << 20)}3 6 4 1 5 2 6 3"), "Bracket: A^7 - A^3 - A^-5"),
     ("c", "PD[X[1,4,2,5], X[3,6,4,1], X[5,2,6,3]]"),
     ("\x1b", "New knot (not saved)"),
-    ("{pasted(twists(10_000))}y", "Loops: 2 closed"),
+    ("{pasted(twisted_pair(10_000))}y", "Loops: 2 closed"),
     ("c", "PD code, rows 1 to 22 of"),
     ("\x1b[F", "]]"),
     ("\x1b", "New knot (not saved)"),
     ("ny", "Number the strands"),
   ])
 
-  paste_and_edit("1 0" + twists(10_001).trim_prefix("0 1"))
+  paste_and_edit("1 0" + twisted_pair(10_001).trim_prefix("0 1"))
   var rng = random.new(1)
   for count in [1000, 10_001] {
     for slip in Slip.all { paste_and_edit(miscopied_twist(count, slip, edit rng)) }
