@@ -1,9 +1,8 @@
 // A terminal sends Backspace as the byte 127 or as Ctrl-H, and nothing may depend on which.
 import random
 import system { FakeDisk }
-import ./window {
-  Window, backspace, ctrl_h, delete, down, escape, kink, left, pasted, path, with_two_knots,
-}
+import ./samples { kink }
+import ./window { backspace, ctrl_h, delete, down, escape, left, pasted, path, with_two_knots }
 
 with Fs, Disk, FileInfo, FileControl = FakeDisk.new()
 

@@ -1,5 +1,5 @@
 import ./crossing { Crossing }
-import ./samples { SketchSize, Twist, closed_braid, labels_of, sketch, wired }
+import ./samples { SketchSize, Twist, closed_braid, labels_of, separate_kinks, sketch, wired }
 
 fn written(code: Str) -> Text { of(wired(code)).text() }
 
@@ -109,8 +109,7 @@ test "a sketch of any size follows Kauffman's rule" (size: SketchSize, seed: u64
 }
 
 test "the most separate kinks give (-A^3)^24 d^23, whose coefficients are binomial" {
-  kinks = List.filled_by(24, i => Crossing { strands: [2 * i, 2 * i, 2 * i + 1, 2 * i + 1] })
-  bracket = of(Wiring.of(kinks))
+  bracket = of(Wiring.of(separate_kinks(24)))
   expect bracket.written_terms().size == 24
   expect bracket.coefficient(118) == -1 and bracket.coefficient(74) == -1_352_078
 }

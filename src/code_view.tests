@@ -2,10 +2,10 @@ import system { FakeDisk }
 import ./crossing { Crossing }
 import ./numbering
 import ./pd_code
-import ./samples { SketchSize, recopied, sketch }
+import ./samples { SketchSize, kink, recopied, sketch, trefoil }
 import ./window {
-  Columns, Rows, Window, after, click_first_row, down, end, escape, home, kink, page_down, page_up,
-  pasted, path, trefoil, up, wheel_down,
+  Columns, Rows, Window, after, click_first_row, down, end, escape, home, page_down, page_up,
+  pasted, path, up, wheel_down,
 }
 
 with Fs, Disk, FileInfo, FileControl = FakeDisk.new()

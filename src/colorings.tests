@@ -1,5 +1,5 @@
 import ./crossing { Crossing }
-import ./samples { SketchSize, Twist, closed_braid, labels_of, sketch, wired }
+import ./samples { SketchSize, Twist, closed_braid, labels_of, separate_kinks, sketch, wired }
 
 fn counted(code: Str) -> Int { count(wired(code)) }
 
@@ -76,6 +76,5 @@ test "it agrees with a sweep over a sketch of any size" (size: SketchSize, seed:
 }
 
 test "24 crossings can have 3^24 colorings" {
-  kinks = List.filled_by(24, i => Crossing { strands: [2 * i, 2 * i, 2 * i + 1, 2 * i + 1] })
-  expect count(Wiring.of(kinks)) == 282_429_536_481
+  expect count(Wiring.of(separate_kinks(24))) == 282_429_536_481
 }

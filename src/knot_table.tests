@@ -1,11 +1,10 @@
-import ./samples { diagram }
-import ./window
+import ./samples { diagram, labels_of, separate_kinks, table_lines }
 
 fn names(text: Str) -> List<Text> { parse(text).keys().map(name => "{name}") }
 
 test "each line that isn't blank is a name and a code, however the lines end" {
   ending = each("\r", "\n", "\r\n")
-  knots = parse(window.knot_table.join(ending) + each("", ending))
+  knots = parse(table_lines.join(ending) + each("", ending))
   expect knots.keys() == ["3_1", "4_1", "p. 12: Hopf"]
   expect knots["4_1"] == diagram(samples.figure_eight)
   expect knots["p. 12: Hopf"] == diagram(samples.hopf_link)
@@ -19,7 +18,7 @@ test "the name ends at the last colon, or else the first tab, and is trimmed" {
 }
 
 test "a diagram that's too large for results is still finished" {
-  kinks = List.filled_by(25, index => "[{2 * index},{2 * index},{2 * index + 1},{2 * index + 1}]")
+  kinks = separate_kinks(25).map(crossing => "{labels_of(crossing)}")
   expect names("many: {kinks.join("")}") == ["many"]
 }
 
@@ -37,7 +36,7 @@ test "the first bad line is reported, counting blank ones" {
     ("4_1: [1,1,2,2]", "repeats an earlier line's name"),
     (" 3_1 \t[[1,5,2,4],[3,1,4,6],[5,3,6,2]]", "repeats an earlier line's name"),
   )
-  text = (window.knot_table + [line, "another bad line"]).join(each("\r", "\n", "\r\n"))
+  text = (table_lines + [line, "another bad line"]).join(each("\r", "\n", "\r\n"))
   expect parse(text) fails BadLine { number: 5, .. }
   _ = parse(text) catch bad {
     expect bad.text() == "line 5 {reason}"

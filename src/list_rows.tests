@@ -2,15 +2,13 @@
 import system { FakeDisk }
 import extra/tui
 import ./notebook { Name }
+import ./samples { kink, name_pieces, twisted_pair }
 import ./storage
-import ./window { Rows, after, entered, kink, path, pasted, twisted_pair }
+import ./window { Rows, after, entered, pasted, path }
 
 with Fs, Disk, FileInfo, FileControl = FakeDisk.new()
 
 type AnyColumns = Int where 16 <= it <= 140
-
-// Some are wide, one is made of two characters, and the last two are drawn as something else.
-const name_pieces = ["a", "Trefoil", " 3_1", "結び目", "e\u{301}", "🪢", "\tb", "\nc"]
 
 // The text as a screen with room for all of it would show it.
 fn drawn(text: Str) -> Text {
@@ -64,7 +62,11 @@ test "so is a name with any characters, in a window of any width" (
 ) {
   var name = "k"
   for choice in choices.first_items(20) {
-    name.add(name_pieces[choice % name_pieces.size])
+    piece = name_pieces[choice % name_pieces.size]
+    name.add(piece)
+
+    // `check_row` measures a name by what it sees, so the name mustn't end in blanks.
+    if piece.is_blank() { name.add("b") }
     check_row(name, kink, "1 crossing, 3 colorings", (columns, rows))
   }
 }

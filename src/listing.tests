@@ -1,10 +1,10 @@
 // The notebook's list: pasting a table into it, searching it, and removing from it.
 import system { FakeDisk }
+import ./samples { kink, table_lines, trefoil, twisted_pair }
 import ./storage
 import ./window {
   Columns, Rows, Window, after, backspace, ctrl_h, delete, down, end, entered, escape, in_notebook,
-  kink, knot_table, left, pasted, path, trefoil, twisted_pair, up, with_two_knots, words_on,
-  page_down,
+  left, page_down, pasted, path, up, with_two_knots, words_on,
 }
 
 with Fs, Disk, FileInfo, FileControl = FakeDisk.new()
@@ -14,7 +14,7 @@ const all_three: List<Text> = ["3_1", "4_1", "p. 12: Hopf"]
 fn pasted_lines(lines: [Text]) -> Text { pasted(lines.join("\r")) }
 
 test "a table is added after y, and the form's matches include it at once" {
-  paste = pasted(knot_table.join(each("\r", "\n", "\r\n")))
+  paste = pasted(table_lines.join(each("\r", "\n", "\r\n")))
   var window = after("{trefoil}o{paste}")
   expect window.asks("Add this table of 3 knots to the notebook?")
   window.press(each("n", escape))
@@ -30,7 +30,7 @@ test "a table is added after y, and the form's matches include it at once" {
 }
 
 test "a name that the file has at that moment keeps its diagram" {
-  var window = after("{kink}s4_1\ro{pasted_lines(knot_table)}")
+  var window = after("{kink}s4_1\ro{pasted_lines(table_lines)}")
   _ = after("1 5 2 4 3 1 4 6 5 3 6 2 s3_1\r")
   window.press("y")
   expect window.tells("Added: 1. Already there: 1. Taken: 1 (4_1).")
@@ -48,7 +48,7 @@ test "one bad line keeps the whole table out" {
     ("bad: [[1,2,1,2]]", "isn't a finished diagram"),
     ("4_1: [1,1,2,2]", "repeats an earlier line's name"),
   )
-  lines = [knot_table[0].replace("3_1", "new")] + knot_table[1..] + [line]
+  lines = [table_lines[0].replace("3_1", "new")] + table_lines[1..] + [line]
   var window = after("{kink}s4_1\ro{pasted_lines(lines)}")
   expect window.tells("Not added: line 5 {reason}.")
   window.press("y")
@@ -61,7 +61,7 @@ test "a blank table isn't asked about" {
 }
 
 test "if saving fails, none of the table is added" {
-  var window = after("{kink}sa\ro{pasted_lines(knot_table)}")
+  var window = after("{kink}sa\ro{pasted_lines(table_lines)}")
   if each(true, false) { Fs.free_bytes = 200 } else { Fs.files[path].truncate(20) }
   before = copy Fs.files[path]
   window.press("y")
@@ -77,7 +77,9 @@ test "the list doesn't hide the start of a notice in any window" {
   expect window.tells(`Not added: line 1 has a bad code at column 10: expected ",".`)
 }
 
-fn with_table(size: (Int, Int) = (80, 24)) -> Window { after("o{pasted_lines(knot_table)}y", size) }
+fn with_table(size: (Int, Int) = (80, 24)) -> Window {
+  after("o{pasted_lines(table_lines)}y", size)
+}
 
 test "/ lists only the names that contain the search, and Del removes the one that's selected" {
   var window = with_table(each((80, 24), (60, 10)))

@@ -1,6 +1,7 @@
 // Pasting a code into the form.
 import system { FakeDisk }
-import ./window { after, entered, escape, in_notebook, kink, knot_table, pasted, path, trefoil }
+import ./samples { kink, table_lines, trefoil }
+import ./window { after, entered, escape, in_notebook, pasted, path }
 
 with Fs, Disk, FileInfo, FileControl = FakeDisk.new()
 
@@ -57,7 +58,7 @@ test "any other paste changes nothing, and a notice says where it went wrong" {
     ("X[1,1,2,9223372036854775808]", 9),
     ("4 6 2", 6),
     ("PD[]", 4),
-    (knot_table.join("\r"), 2),
+    (table_lines.join("\r"), 2),
   )
   var window = after(trefoil + each("", "7"), each((80, 24), (40, 10)))
   before = copy window.app.form

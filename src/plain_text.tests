@@ -1,8 +1,9 @@
 // A terminal that doesn't mark pastes sends their text as keys. No text may remove an entry.
 import random
 import system { FakeDisk }
+import ./samples { kink }
 import ./storage
-import ./window { kink, pasted, path, with_two_knots }
+import ./window { pasted, path, with_two_knots }
 
 with Fs, Disk, FileInfo, FileControl = FakeDisk.new()
 

@@ -1,10 +1,10 @@
 // The writhe, the Jones polynomial and the hints, as the report shows them.
 import random
 import system { FakeDisk }
-import ./samples { SketchSize, relabeled, sketch }
-import ./window {
-  Window, after, down, end, home, kink, page_down, pasted, trefoil, twisted_pair, up, words_on,
+import ./samples {
+  SketchSize, keys_for, kink, relabeled, separate_kinks, sketch, trefoil, twisted_pair,
 }
+import ./window { Window, after, down, end, home, page_down, pasted, up, words_on }
 
 with Fs, Disk, FileInfo, FileControl = FakeDisk.new()
 
@@ -71,7 +71,7 @@ test "neither is shown while the diagram is unfinished, or once it's too large" 
   window.press("4 4 ")
   expect window.gives("2", "-t^(-1/2) - t^(1/2)")
 
-  for label in 5..=50 { window.press("{label} {label} ") }
+  window.press(keys_for(separate_kinks(23, first_label: 5)))
   expect window.gives_neither() and window.reports("only computed for up to 24 crossings")
 }
 
@@ -128,7 +128,7 @@ test "a swap in a huge twist has the same verdict and ! marks, and no ?" {
 }
 
 test "hints are given up to 1,000 crossings, and only missed where a strand can't be drawn" {
-  kinks = List.filled_by(2000, index => "{10 + index} {10 + index} ").join("")
+  kinks = keys_for(separate_kinks(1000, first_label: 10))
   var window = after(pasted(kinks), (120, 24))
   window.press(kink)
   expect window.reports("Finished") and not window.reports(no_hints)

@@ -1,4 +1,4 @@
-// Diagrams for the tests: some from the knot tables, and any number of braids and sketches.
+// Sample knots for the tests: some from the knot tables, and any number of braids and sketches.
 import random
 import ./crossing { Crossing, Label }
 import ./results { Results }
@@ -29,6 +29,44 @@ pub const figure_eight = "4 2 5 1, 8 6 1 5, 6 3 7 4, 2 7 3 8"
 pub const hopf_link = "4 1 3 2, 2 3 1 4"
 pub const solomons_link = "6 1 7 2, 8 3 5 4, 2 5 3 6, 4 7 1 8"
 pub const borromean_rings = "6 1 7 2, 12 8 9 7, 4 12 1 11, 10 5 11 6, 8 4 5 3, 2 9 3 10"
+
+// Returns the keys that enter these rows, which are also a code of bare labels. It leaves out which
+// strands pass underneath.
+pub fn keys_for(crossings: [Crossing]) -> Text {
+  crossings.flat_map(crossing => labels_of(crossing)).map(label => "{label} ").join("")
+}
+
+// These are keys, for the tests of the screen.
+pub const trefoil = keys_for(diagram(left_trefoil))
+pub const kink = keys_for(diagram("1 1 2 2"))
+
+pub fn trefoil_above(base: Int) -> Text {
+  keys_for(relabeled(diagram(left_trefoil), label => base + label))
+}
+
+// The keys for two strings that twist around each other this many times.
+pub fn twisted_pair(count: Size) -> Text {
+  List.filled_by(4 * count, at => "{(2 * (at / 4) + [0, 1, 3, 2][at % 4]) % (2 * count)} ").join("")
+}
+
+// Loops that don't meet, each with one kink.
+pub fn separate_kinks(count: Size, first_label: Label = 0) -> List<Crossing> {
+  List.filled_by(count, index => {
+    label = first_label + 2 * index
+    Crossing { strands: [label, label, label + 1, label + 1] }
+  })
+}
+
+pub const table_lines: List<Text> = [
+  "3_1: [[1,5,2,4],[3,1,4,6],[5,3,6,2]]",
+  "",
+  "4_1\t[[4,2,5,1],[8,6,1,5],[6,3,7,4],[2,7,3,8]]",
+  "p. 12: Hopf: X[4,1,3,2], X[2,3,1,4]",
+]
+
+// To build names from. Some are wide, one is made of two characters, and the last two are drawn as
+// something else.
+pub const name_pieces = ["a", "Trefoil", " 3_1", "結び目", "e\u{301}", "🪢", "\t", "\n"]
 
 // A braid has five strings, and a twist crosses the one in `lane` with the next.
 pub data Twist { lane: Lane, is_positive: Bool }

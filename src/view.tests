@@ -1,14 +1,13 @@
 import io
 import system { FakeDisk }
-import extra/term_ui as ui
 import ./crossing { Crossing, Label }
 import ./mistakes
 import ./notebook { Name }
+import ./samples { keys_for, kink, name_pieces, separate_kinks, trefoil, trefoil_above }
 import ./storage
 import ./window {
   Columns, Digits, Rows, Window, after, backspace, click_first_row, ctrl_h, delete, down, end,
-  entered, escape, home, in_notebook, kink, left, page_down, pasted, path, right, trefoil, up,
-  words_on,
+  entered, escape, home, in_notebook, left, page_down, pasted, path, right, up, words_on,
 }
 
 with Fs, Disk, FileInfo, FileControl = FakeDisk.new()
@@ -63,8 +62,7 @@ test "loops and regions are traced as the crossings come" {
 }
 
 test "Page Down reaches the end of a long report" {
-  kinks = List.filled_by(30, index => "{2 * index} {2 * index} {2 * index + 1} {2 * index + 1} ")
-  var window = after(kinks.join(""))
+  var window = after(keys_for(separate_kinks(30)))
   expect window.reports("Results are only computed for up to 24 crossings.")
   expect not window.screen.contains("30 separate pieces")
   window.press(page_down.repeat(10))
@@ -289,10 +287,6 @@ test "in a short window, the entries are shown and Page Down skips nothing" {
   expect first_page.contains("5    2    6    3 1st+3rd")
 }
 
-fn trefoil_above(base: Int) -> Text {
-  trefoil.words().filter_map(word => word.to_int()).map(label => "{base + label} ").join("")
-}
-
 test "any window shows the cursor's row, and pages through every word of the report" (
   columns: Columns,
   rows: Rows,
@@ -406,9 +400,6 @@ test "a tab in a name doesn't hide (not saved)" {
   _ = storage.update(path, book => book.put(name, crossings, none))
   expect after("o\r7", (48, 10)).title().ends_with(" (not saved)")
 }
-
-// Some are wide, one is made of two characters, and the last two are drawn as something else.
-const name_pieces = ["a", "Trefoil", " 3_1", "結び目", "e\u{301}", "🪢", "\t", "\n"]
 
 test "any title says when work is unsaved, after as much of the name as fits" (
   columns: Columns,

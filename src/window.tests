@@ -2,6 +2,7 @@
 import extra/term_ui as ui
 import ./app { App }
 import ./crossing { Crossing }
+import ./samples { kink, trefoil }
 import ./storage
 import ./view
 
@@ -20,21 +21,6 @@ pub const backspace = "\x7f"
 pub const ctrl_h = "\x08"
 pub const click_first_row = "\x1b[<0;8;3M\x1b[<0;8;3m"
 pub const wheel_down = "\x1b[<65;8;3M"
-
-pub const trefoil = "1 4 2 5 3 6 4 1 5 2 6 3 "
-pub const kink = "1 1 2 2 "
-
-// The code of two strings that twist around each other this many times.
-pub fn twisted_pair(count: Size) -> Text {
-  List.filled_by(4 * count, at => "{(2 * (at / 4) + [0, 1, 3, 2][at % 4]) % (2 * count)}").join(" ")
-}
-
-pub const knot_table: List<Text> = [
-  "3_1: [[1,5,2,4],[3,1,4,6],[5,3,6,2]]",
-  "",
-  "4_1\t[[4,2,5,1],[8,6,1,5],[6,3,7,4],[2,7,3,8]]",
-  "p. 12: Hopf: X[4,1,3,2], X[2,3,1,4]",
-]
 
 pub fn pasted(text: Str) -> Text { "\x1b[200~{text}\x1b[201~" }
 

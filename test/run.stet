@@ -44,7 +44,8 @@ fn session(steps: [(Text, Text)], step_limit: Duration? = none) {
   if not exec.wait_for_end(child) is :exited(0) { panic("it didn't end cleanly") }
 }
 
-// Returns the keys that enter two strings which twist around each other this many times.
+// Returns the keys that enter two strings which twist around each other this many times. A script
+// can't import the one in src/samples.tests.
 fn twisted_pair(count: Int) -> Text {
   var keys = ""
   for index in 0..count {
