@@ -1,7 +1,7 @@
 import system { FakeDisk }
 import ./window {
-  Columns, Digits, Rows, Window, backspace, delete, click_first_row, down, end, escape, home, left,
-  pasted, path, right, up, words_on,
+  Columns, Digits, Rows, Window, after, backspace, click_first_row, delete, down, end, escape, home,
+  left, pasted, path, right, up, words_on,
 }
 
 with Fs, Disk, FileInfo, FileControl = FakeDisk.new()
@@ -12,6 +12,11 @@ const longest = "1234567890123456789"
 fn shown_under(window: Window, heading: Str) -> Text? {
   rows = window.table_rows()
   words_on(rows[1]).get(try words_on(rows[0]).find(heading))
+}
+
+test "the form widens to show long labels" {
+  expect after("1000001 1000002 1000002 1000001 ").screen
+    .contains("1000001  1000002  1000002  1000001 1st+3rd")
 }
 
 test "the last columns can be read when the cursor is on them, however long the labels are" {

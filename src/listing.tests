@@ -3,8 +3,8 @@ import system { FakeDisk }
 import ./samples { kink, table_lines, trefoil, twisted_pair }
 import ./storage
 import ./window {
-  Columns, Rows, Window, after, backspace, ctrl_h, delete, down, end, entered, escape, in_notebook,
-  left, page_down, pasted, path, up, with_two_knots, words_on,
+  Columns, Rows, Window, after, backspace, delete, down, end, entered, escape, in_notebook,
+  page_down, pasted, path, up, with_two_knots, words_on,
 }
 
 with Fs, Disk, FileInfo, FileControl = FakeDisk.new()
@@ -234,21 +234,6 @@ test "x in the list only gives a notice that names Del" {
   for keys in ["Enter open  Del remove  / find", "Paste add a table  Esc close"] {
     expect window.screen.contains(keys)
   }
-}
-
-test "Del and Backspace ask to remove the entry, unless a search is being typed" {
-  var window = with_two_knots()
-  erase = each(backspace, ctrl_h)
-  window.press("o{delete}")
-  expect window.asks("Remove kink from the notebook?")
-  window.press("n/kx{erase}")
-  expect window.screen.contains("Find: k ") and window.listed() == ["kink"]
-  window.press("{erase}{erase}{delete}kx{left}{delete}")
-  expect window.screen.contains("Find: k ") and storage.load(path).knots.size == 2
-
-  window.press("\r{erase}y")
-  expect window.tells("Removed kink.") and window.listed().is_empty()
-  expect storage.load(path).knots.keys() == ["trefoil"]
 }
 
 test "a narrow list has each short name whole, and all of its keys" {

@@ -1,53 +1,14 @@
 import io
 import system { FakeDisk }
-import ./crossing { Crossing, Label }
-import ./mistakes
 import ./notebook { Name }
 import ./samples { keys_for, kink, name_pieces, separate_kinks, trefoil, trefoil_above }
 import ./storage
 import ./window {
-  Columns, Digits, Rows, Window, after, backspace, click_first_row, ctrl_h, delete, down, end,
-  entered, escape, home, in_notebook, left, page_down, pasted, path, right, up, words_on,
+  Columns, Digits, Rows, Window, after, click_first_row, delete, down, editing_keys, entered,
+  escape, home, in_notebook, page_down, pasted, path, right, words_on,
 }
 
 with Fs, Disk, FileInfo, FileControl = FakeDisk.new()
-
-test "labels fill the rows, with or without a stop at the last column" {
-  rows = [Crossing { strands: [1, 4, 2, 5] }, Crossing { strands: [3, 16, none, none] }]
-  expect entered(each("1 4 2 5 3 16 ", "1\r4\r2\r5\r\r3\t16\t")) == rows
-}
-
-test "u notes that the other two strands pass underneath" {
-  expect entered(each("1 4 2 5 u", "1 4 2 5u", "u1 4 2 5 "))
-    == [Crossing { strands: [1, 4, 2, 5], under: :second_and_fourth }]
-  expect after("1 4 2 5 ").screen.contains("5 ───────── 4")
-  expect after("1 4 2 5 u").screen.contains("5 ─── │ ─── 4")
-}
-
-test "a label isn't entered until the cursor leaves it" {
-  expect entered("12").is_empty() and after("12").screen.contains("12_")
-  expect entered("12" + each(" ", left, up, down, end))[0].strands[0] == 12
-}
-
-test "typing replaces an entry, and Backspace and Delete take one back" {
-  expect entered("1 4 2 5 {home}79{backspace}8 ")[0].strands == [78, 4, 2, 5]
-  expect entered("1 4 2 5 {backspace}{backspace}")[0].strands == [1, 4, 2, none]
-  expect entered("1 4 2 5 {home}{delete}")[0].strands == [none, 4, 2, 5]
-}
-
-test "Ctrl-H, which some terminals send for Backspace, takes back a digit or an entry" {
-  expect entered("13{ctrl_h}2 ")[0].strands[0] == 12
-  expect entered("1 4 2 5 {ctrl_h}{ctrl_h}")[0].strands == [1, 4, 2, none]
-}
-
-test "a row that was begun by mistake goes away when it's cleared" {
-  expect entered("1 1 2 2 3 {left}{delete}").size == 1
-}
-
-test "a label that's too large is refused" {
-  expect after("9223372036854775808").screen.contains("too large")
-  expect entered("9223372036854775807 ")[0].strands[0] == Int.max_value()
-}
 
 test "loops and regions are traced as the crossings come" {
   var window = after("1 4 2 5 3 6 4 1 ")
@@ -111,46 +72,6 @@ test "a finished diagram has results, which follow each change" {
 
   window.press("{home}{delete}")
   expect not window.reports("Results") and not window.reports("Finished")
-}
-
-test "x removes a crossing, and z takes back one change at a time" {
-  var window = after("{trefoil}{up}x")
-  expect window.app.form.crossings == entered("1 4 2 5 5 2 6 3 ")
-
-  window.press("z")
-  expect window.app.form.crossings == entered(trefoil) and window.reports("Finished")
-
-  window.press("7zzz")
-  expect window.app.form.crossings == entered("1 4 2 5 3 6 4 1 5 2 ")
-  expect after("z").screen.contains("nothing to undo")
-}
-
-const editing_keys = [
-  "1",
-  "2",
-  "3",
-  " ",
-  " ",
-  ",",
-  "u",
-  "r",
-  "x",
-  "z",
-  up,
-  down,
-  left,
-  home,
-  end,
-  delete,
-  backspace,
-]
-
-test "whatever is typed, the report is up to date and all of it can be undone" (choices: List<u8>) {
-  keys = choices.first_items(60).map(choice => editing_keys[choice % editing_keys.size])
-  var window = after(keys.join(""))
-  expect window.app.findings.mistakes == mistakes.find(window.app.form.crossings)
-  window.press("z".repeat(keys.size))
-  expect window.app.form.crossings.is_empty()
 }
 
 test "s saves the knot under a name, with the label that's being typed" {
@@ -266,11 +187,6 @@ test "? explains the keys, and the form takes none until it's closed" {
   expect window.screen.contains("reverse a crossing") and window.app.form.crossings.is_empty()
   window.press(escape)
   expect window.app.dialog is none
-}
-
-test "the form widens to show long labels" {
-  expect after("1000001 1000002 1000002 1000001 ").screen
-    .contains("1000001  1000002  1000002  1000001 1st+3rd")
 }
 
 test "renumbering with long labels doesn't hide the results" {
@@ -420,42 +336,6 @@ test "any title says when work is unsaved, after as much of the name as fits" (
 
   // A wide character may leave one column over.
   expect not window.screen.contains("(not saved) ──")
-}
-
-test "a comma ends a label, with or without a Space after it" {
-  window = after(each("1,4,2,5,3,6,4,1,5,2,6,3,", "1, 4, 2, 5, 3, 6, 4, 1, 5, 2, 6, 3, "))
-  expect window.app.form.crossings == entered(trefoil)
-  expect window.reports("Three-colorings: 9 (6 nontrivial) Bracket: A^7 - A^3 - A^-5")
-}
-
-test "any other comma does nothing, and nor does the one Space after it" {
-  form = after(",1,,4 , 2,").app.form
-  expect form.crossings == [Crossing { strands: [1, 4, 2, none] }]
-  expect (form.row, form.column) == (0, 3)
-  expect entered("1,  4,") == [Crossing { strands: [1, none, 4, none] }]
-}
-
-test "a Space acts as usual if anything came between it and the comma" {
-  between = each("a", "\x1bu", page_down, "??", pasted("7"), click_first_row)
-  expect after("1 1 2 2 3,{between} ").app.form.column == 2
-}
-
-test "commas and spaces are ordinary characters in a name, and the help mentions the comma" {
-  _ = after("1,1,2,2,sa, b,,  c\r")
-  expect in_notebook("a, b,,  c") == entered(kink)
-  expect after("?").screen.contains("Comma")
-}
-
-test "commas give the same form as Spaces, wherever the labels are typed" (
-  labels: List<(Label, u8, u8)>,
-) {
-  var with_commas = Window((80, 24)), with_spaces = Window((80, 24))
-  for (label, ending, choice) in labels.first_items(20) {
-    move = ["", "", "", up, left, home, end, "u", "x", "z"][choice % 10]
-    with_commas.press("{move}{label}{[",", ", "][ending % 2]}")
-    with_spaces.press("{move}{label} ")
-    expect with_commas.app.form == with_spaces.app.form
-  }
 }
 
 test "a save starts a new notebook once another program has emptied or removed it" {

@@ -22,6 +22,26 @@ pub const ctrl_h = "\x08"
 pub const click_first_row = "\x1b[<0;8;3M\x1b[<0;8;3m"
 pub const wheel_down = "\x1b[<65;8;3M"
 
+pub const editing_keys = [
+  "1",
+  "2",
+  "3",
+  " ",
+  " ",
+  ",",
+  "u",
+  "r",
+  "x",
+  "z",
+  up,
+  down,
+  left,
+  home,
+  end,
+  delete,
+  backspace,
+]
+
 pub fn pasted(text: Str) -> Text { "\x1b[200~{text}\x1b[201~" }
 
 // The sizes of a window, and the lengths of a label.
