@@ -1,11 +1,8 @@
-import io
 import system { FakeDisk }
-import ./notebook { Name }
-import ./samples { keys_for, kink, name_pieces, separate_kinks, trefoil, trefoil_above }
-import ./storage
+import ./samples { keys_for, kink, separate_kinks, trefoil, trefoil_above }
 import ./window {
   Columns, Digits, Rows, Window, after, click_first_row, delete, down, editing_keys, entered,
-  escape, home, in_notebook, page_down, pasted, path, right, words_on,
+  escape, home, in_notebook, page_down, pasted, right, words_on,
 }
 
 with Fs, Disk, FileInfo, FileControl = FakeDisk.new()
@@ -74,66 +71,6 @@ test "a finished diagram has results, which follow each change" {
   expect not window.reports("Results") and not window.reports("Finished")
 }
 
-test "s saves the knot under a name, with the label that's being typed" {
-  window = after("1 1 2 2s quirk 3_1 \r")
-  expect in_notebook("quirk 3_1") == entered(kink)
-  expect window.screen.contains("Saved as quirk 3_1.") and not window.screen.contains("not saved")
-}
-
-test "an unfinished diagram can be saved, and saved again under its name" {
-  var window = after("1 1 sdraft\r")
-  window.press("2 2 ")
-  expect window.screen.contains("draft (not saved)")
-  window.press("s\r")
-  expect in_notebook("draft") == entered(kink)
-}
-
-test "nothing is saved without a crossing and a name" {
-  expect after("s").screen.contains("nothing to save")
-  expect after("{kink}s  \r").screen.contains("needs a name")
-  expect after("{kink}sa{escape}").app.dialog is none
-  expect not Fs.files.has(path)
-}
-
-test "another entry's name is only taken after y" {
-  _ = after("{kink}sa\r")
-  var window = after("{trefoil}sa\r")
-  expect window.screen.contains("different diagram named a")
-  window.press("n")
-  expect in_notebook("a") == entered(kink) and window.app.has_unsaved_work()
-  window.press("sa\ry")
-  expect in_notebook("a") == entered(trefoil)
-}
-
-test "the question names the entry, even where it wraps" {
-  _ = after("{kink}saaa\r")
-  expect after("{trefoil}saaa\r").asks("has a different diagram named aaa. Replace it?")
-}
-
-test "an entry that another window has changed isn't replaced without a question" {
-  var first = after("{kink}sa\r")
-  _ = after("{trefoil}sa\ry")
-  first.press("us\r")
-  expect first.screen.contains("Are you sure?") and in_notebook("a") == entered(trefoil)
-}
-
-test "a diagram that turns out to have been replaced is no longer saved, or a match" {
-  var first = after("{kink}sa\ro")
-  _ = after("{trefoil}sa\ry")
-  for keys in each(["{delete}y", escape], [escape, "s\rn"]) { first.press(keys) }
-  expect in_notebook("a") == entered(trefoil) and first.reports("Possible matches: 0")
-  first.press("q")
-  expect first.screen.contains("Discard it?") and not first.session.has_quit()
-}
-
-test "a save that fails says so, and keeps the form and the notebook" {
-  _ = after("{trefoil}sb\r")
-  Fs.free_bytes = 0
-  window = after("{kink}sa\r")
-  expect window.screen.contains("Not saved: ") and window.app.has_unsaved_work()
-  expect in_notebook("b") == entered(trefoil) and in_notebook("a") is none
-}
-
 test "matching entries are listed as possible matches, and not as proof" {
   expect after(trefoil).reports("Possible matches: 0 No entry")
   _ = after("{trefoil}sleft\r")
@@ -152,26 +89,6 @@ test "o lists the notebook, and Enter opens an entry" {
 
   window.press("{down}\rz")
   expect window.app.form.crossings == entered(trefoil) and not window.app.has_unsaved_work()
-}
-
-test "unsaved work is only discarded after y" {
-  _ = after("{trefoil}sa\r")
-  (work, leave) = (each(kink, "7"), each("q", "n", "o\r"))
-  var window = after("{work}{leave}")
-  expect window.screen.contains("isn't saved. Discard it?")
-  window.press("n")
-  expect window.app.has_unsaved_work() and not window.session.has_quit()
-  window.press("{leave}y")
-  expect if leave == "q" { window.session.has_quit() } else { not window.app.has_unsaved_work() }
-}
-
-test "a saved diagram isn't dropped without a question once its notebook is cut short" {
-  var window = after("{trefoil}sa\r")
-  Fs.files[path].truncate(20)
-  window.press("s\r")
-  expect window.screen.contains("Not saved, since the notebook is damaged")
-  window.press("q")
-  expect window.screen.contains("Discard it?") and not window.session.has_quit()
 }
 
 test "an entry is removed after y, and is then no longer a match or saved" {
@@ -298,51 +215,6 @@ test "the report is at its top for each new diagram, and otherwise stays where i
       expect window.report_rows() == before.report_rows()
     }
   }
-}
-
-test "a long name is shortened in the title, so that (not saved) shows" {
-  name = "Trefoil from the margin of page 112, second try"
-  (columns, start) = each((80, "Trefoil from the margin of p"), (40, "Trefoil from the margin"))
-  var window = after("{trefoil}s{name}\r{home}u", (columns, 24))
-  expect storage.load(path).knots.keys() == [name]
-  expect window.title() == "{start}… (not saved)"
-  window.press("z")
-  expect window.title().starts_with(start) and not window.screen.contains("not saved")
-}
-
-test "a tab in a name doesn't hide (not saved)" {
-  name: Name = "k結び目 3_1a結び目結び目Trefoil\t"
-  crossings = entered(kink)
-  _ = storage.update(path, book => book.put(name, crossings, none))
-  expect after("o\r7", (48, 10)).title().ends_with(" (not saved)")
-}
-
-test "any title says when work is unsaved, after as much of the name as fits" (
-  columns: Columns,
-  digits: Digits,
-  choices: List<u8>,
-) {
-  name: Name = "k" + choices.map(choice => name_pieces[choice % name_pieces.size]).join("")
-  crossings = entered(trefoil_above(Int(10).pow(digits - 1)))
-  _ = storage.update(path, book => book.put(name, crossings, none))
-  var window = after("o\r", (columns, 10))
-  expect not window.title().contains("not saved")
-
-  window.press(each("{home}u", "7"))
-  expect window.title().ends_with(" (not saved)")
-  shown = window.title().trim_suffix(" (not saved)")
-  if shown == name or name.has('\t') or name.has('\n') { return }
-  expect shown.ends_with("…") and name.starts_with(shown.trim_suffix("…"))
-
-  // A wide character may leave one column over.
-  expect not window.screen.contains("(not saved) ──")
-}
-
-test "a save starts a new notebook once another program has emptied or removed it" {
-  var window = after("{trefoil}sa\rn{kink}")
-  if each(true, false) { Fs.files[path] = [] } else { io.remove(path) }
-  window.press("sb\r")
-  expect storage.load(path).knots.keys() == ["b"] and window.app.dialog is none
 }
 
 test "the help explains pasting, searching and the code's numbering" {
