@@ -1,12 +1,83 @@
-// The writhe, the Jones polynomial and the hints, as the report shows them.
+// What the report says. report_paging.tests has which part of it is in view.
 import random
 import system { FakeDisk }
 import ./samples {
   SketchSize, keys_for, kink, relabeled, separate_kinks, sketch, trefoil, twisted_pair,
 }
-import ./window { Window, after, down, end, home, page_down, pasted, up, words_on }
+import ./window { Window, after, delete, down, end, home, page_down, pasted, up, words_on }
 
 with Fs, Disk, FileInfo, FileControl = FakeDisk.new()
+
+test "loops and regions are traced as the crossings come" {
+  var window = after("1 4 2 5 3 6 4 1 ")
+  expect window.screen.contains("Loops: 0 closed, 2 open")
+  expect window.screen.contains("… 2 → 1 → 6 …")
+  expect window.screen.contains("Regions: 1 closed, 1 open")
+  expect window.screen.contains("loose ends 3 6 2 5")
+
+  window.press("5 2 6 3 ")
+  expect window.screen.contains("1 → 2 → 3 → 4 → 5 → 6 → 1")
+  expect window.screen.contains("Regions: 5 closed, 0 open")
+}
+
+test "it says what's missing from an unfinished diagram" {
+  window = after("1 4 2 5 3 6 4 ")
+  expect window.reports("flat so far. Used only once: 1 2 3 5 6 Still blank at crossing 2")
+}
+
+test "a label's third use is pointed out" {
+  window = after("1 4 2 5 3 6 4 1 5 2 6 1 ")
+  expect window.reports("Strand 1 is used 3 times, at crossings 1, 2, 3. Used only once: 3")
+  expect window.screen.count("!1 ") == 3
+}
+
+test "an impossible entry is pointed out before its crossing is complete" {
+  window = after("1 2 1 ")
+  expect window.reports("Strand 1, from crossing 1 to 1, would shut in an odd number of ends.")
+  expect window.screen.contains("?1   !1    2   !1")
+}
+
+test "a crossing that was read clockwise is pointed out, and r mends it" {
+  var window = after("1 5 2 4 3 6 4 1 5 2 6 3 ")
+  expect window.reports("can't be a flat drawing. ? Was crossing 1 read clockwise?")
+  expect not window.reports("Finished")
+
+  window.press("{home}r")
+  expect window.reports("Finished") and not window.screen.contains("!")
+}
+
+test "no crossing is called the only cause while the rest use a label three times" {
+  window = after("1 2 3 2 4 4 4 3 ")
+  expect window.reports("Strand 4 is used 3 times") and window.reports("Strand 2, from crossing 1")
+  expect not window.reports("The rest fit")
+}
+
+test "a finished diagram has results, which follow each change" {
+  var window = after(trefoil)
+  expect window.reports("Three-colorings: 9 (6 nontrivial) Bracket: A^7 - A^3 - A^-5")
+  expect window.reports("Normalized: -A^16 + A^12 + A^4")
+
+  window.press("u")
+  expect window.reports("Three-colorings: 3 (0 nontrivial) Bracket: -A^-3 Normalized: 1")
+
+  window.press("{home}{delete}")
+  expect not window.reports("Results") and not window.reports("Finished")
+}
+
+test "renumbering with long labels doesn't hide the results" {
+  (a, b) = (202701070000001, 202701070000002)
+  expect after("{a} {a} {b} {b} ").screen.contains("Bracket: -A^3")
+}
+
+test "matching entries are listed as possible matches, and not as proof" {
+  expect after(trefoil).reports("Possible matches: 0 No entry")
+  _ = after("{trefoil}sleft\r")
+  _ = after("1 4 2 5 u3 6 4 1 u5 2 6 3 usright\r")
+  _ = after("{kink}sunknot\r")
+  expect after("10 40 20 50 30 60 40 10 50 20 60 30 ").reports(
+    "Possible matches: 2 Not proof: different knots can match. • left • right (mirror image) Loops"
+  )
+}
 
 // Returns whether these two lines come between the normalized bracket and the matches.
 fn Window.gives(self, writhe: Str, polynomial: Str) -> Bool {
