@@ -1,6 +1,9 @@
-// The notebook's list: pasting a table into it, searching it, and removing from it.
+// The notebook's list: opening an entry, adding a table, searching, removing, and how a row is
+// shared between a name and its counts.
 import system { FakeDisk }
-import ./samples { kink, table_lines, trefoil, twisted_pair }
+import extra/tui
+import ./notebook { Name }
+import ./samples { kink, name_pieces, table_lines, trefoil, twisted_pair }
 import ./storage
 import ./window {
   Columns, Rows, Window, after, backspace, delete, down, end, entered, escape, in_notebook,
@@ -8,6 +11,16 @@ import ./window {
 }
 
 with Fs, Disk, FileInfo, FileControl = FakeDisk.new()
+
+test "o lists the notebook, and Enter opens an entry" {
+  expect after("o\r{delete}").screen.contains("No knots have been saved yet.")
+  var window = after("{trefoil}sb\rn1 1 sa\rno")
+  expect window.screen.contains("1 crossing, not finished")
+  expect window.screen.contains("3 crossings, 9 colorings")
+
+  window.press("{down}\rz")
+  expect window.app.form.crossings == entered(trefoil) and not window.app.has_unsaved_work()
+}
 
 const all_three: List<Text> = ["3_1", "4_1", "p. 12: Hopf"]
 
@@ -159,6 +172,14 @@ test "whatever is searched for, Enter and Del act on the entry that's seen selec
   }
 }
 
+test "an entry is removed after y, and is then no longer a match or saved" {
+  var window = after("{kink}sa\ro{delete}n{escape}")
+  expect in_notebook("a") is not none and window.reports("Possible matches: 1")
+  window.press("o{delete}y{escape}")
+  expect in_notebook("a") is none and window.reports("Possible matches: 0")
+  expect window.app.has_unsaved_work()
+}
+
 // The list of a1, a2, a3 and b, which is searched for a, with a2 selected.
 fn with_a2_selected(size: (Int, Int) = (80, 24)) -> Window {
   saves = ["a1", "a2", "a3", "b"].map(name => "{kink}s{name}\rn").join("")
@@ -258,4 +279,67 @@ test "a long name is whole in a wide list, and fills the row of a narrow one" {
   _ = after(names.map(name => "{kink}s{name}\rn").join(""))
   for name in names { expect after("o").screen.contains("│ {name}  ") }
   expect after("o", (40, 10)).screen.count("│ notebook p. 12, the second ske… ") == 2
+}
+
+type AnyColumns = Int where 16 <= it <= 140
+
+// The text as a screen with room for all of it would show it.
+fn drawn(text: Str) -> Text {
+  var frame = tui.Frame.new((1000, 1))
+  frame.put(0, 0, text, tui.Style {})
+  frame.text().trim_end()
+}
+
+// Lists one entry, and checks its row against the name and the counts that it should have.
+fn check_row(name: Name, keys: Str, counts: Str, size: (Int, Int)) {
+  Fs.files.clear()
+  crossings = entered(keys)
+  _ = storage.update(path, book => book.put(name, crossings, none))
+  rows = after("o", size).dialog_rows("Notebook") else panic("the list isn't open")
+  room = tui.display_width(rows[0]) - 3  // for the padding and the scrollbar
+  (row, whole) = (rows[0].trim(), drawn(name))
+  if tui.display_width(whole) > room {
+    expect row.ends_with("…") and whole.starts_with(row.trim_suffix("…"))
+
+    // A wide character may leave one column over, and a tab the blanks that it's drawn as.
+    left_out = whole.trim_prefix(row.trim_suffix("…"))
+    blanks = left_out.size - left_out.trim_start().size
+    expect room - 1 - blanks <= tui.display_width(row) <= room
+    return
+  }
+
+  // What follows is set apart, or its "…" would make the name look shortened.
+  expect row == whole or row.starts_with("{whole}  ")
+  rest = row.trim_prefix(whole).trim()
+  if tui.display_width(whole) + 2 + counts.size <= room {
+    expect rest == counts
+  } else {
+    expect rest.is_empty() or (rest.ends_with("…") and counts.starts_with(rest.trim_suffix("…")))
+  }
+}
+
+test "a name of any length is whole if it fits in its row, and else fills it" {
+  (keys, counts) = each(
+    (kink, "1 crossing, 3 colorings"),
+    ("1 1 ", "1 crossing, not finished"),
+    (pasted(twisted_pair(25)), "25 crossings, too large for results"),
+  )
+  columns = each(40, 80)
+  for length in 1..columns { check_row("k".repeat(length), keys, counts, (columns, 10)) }
+}
+
+test "so is a name with any characters, in a window of any width" (
+  columns: AnyColumns,
+  rows: Rows,
+  choices: List<u8>,
+) {
+  var name = "k"
+  for choice in choices.first_items(20) {
+    piece = name_pieces[choice % name_pieces.size]
+    name.add(piece)
+
+    // `check_row` measures a name by what it sees, so the name mustn't end in blanks.
+    if piece.is_blank() { name.add("b") }
+    check_row(name, kink, "1 crossing, 3 colorings", (columns, rows))
+  }
 }

@@ -1,26 +1,7 @@
 import system { FakeDisk }
-import ./samples { kink, trefoil }
-import ./window { after, delete, down, entered, escape, in_notebook, page_down }
+import ./window { after, escape, page_down }
 
 with Fs, Disk, FileInfo, FileControl = FakeDisk.new()
-
-test "o lists the notebook, and Enter opens an entry" {
-  expect after("o\r{delete}").screen.contains("No knots have been saved yet.")
-  var window = after("{trefoil}sb\rn1 1 sa\rno")
-  expect window.screen.contains("1 crossing, not finished")
-  expect window.screen.contains("3 crossings, 9 colorings")
-
-  window.press("{down}\rz")
-  expect window.app.form.crossings == entered(trefoil) and not window.app.has_unsaved_work()
-}
-
-test "an entry is removed after y, and is then no longer a match or saved" {
-  var window = after("{kink}sa\ro{delete}n{escape}")
-  expect in_notebook("a") is not none and window.reports("Possible matches: 1")
-  window.press("o{delete}y{escape}")
-  expect in_notebook("a") is none and window.reports("Possible matches: 0")
-  expect window.app.has_unsaved_work()
-}
 
 test "? explains the keys, and the form takes none until it's closed" {
   var window = after("?1 ")
