@@ -1,7 +1,7 @@
 // The question about unsaved work, before the diagram in the form is left.
 import system { FakeDisk }
 import ./samples { kink, trefoil }
-import ./window { after, path }
+import ./window { after, down, path, with_two_knots }
 
 with Fs, Disk, FileInfo, FileControl = FakeDisk.new()
 
@@ -14,6 +14,19 @@ test "unsaved work is only discarded after y" {
   expect window.app.has_unsaved_work() and not window.session.has_quit()
   window.press("{leave}y")
   expect if leave == "q" { window.session.has_quit() } else { not window.app.has_unsaved_work() }
+}
+
+test "opening an entry over unsaved work closes the list after n, and can't be undone after y" {
+  var window = with_two_knots()
+  window.press("1 2 o/tre\r\r")
+  expect window.asks("This diagram isn't saved. Discard it?")
+  window.press("n")
+  expect window.app.dialog is none and window.marked_row(1) == "1 1 2 · ·"
+
+  window.press("o{down}\ry")
+  expect window.title() == "trefoil"
+  window.press("z")
+  expect window.tells("There's nothing to undo.")
 }
 
 test "a saved diagram isn't dropped without a question once its notebook is cut short" {

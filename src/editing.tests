@@ -2,8 +2,11 @@
 import system { FakeDisk }
 import ./crossing { Crossing }
 import ./mistakes
-import ./samples { trefoil }
-import ./window { after, backspace, delete, down, editing_keys, end, entered, home, left, up }
+import ./samples { diagram, trefoil }
+import ./window {
+  after, backspace, click_first_row, delete, down, editing_keys, end, entered, escape, home, left,
+  shift_tab, up,
+}
 
 with Fs, Disk, FileInfo, FileControl = FakeDisk.new()
 
@@ -28,6 +31,20 @@ test "typing replaces an entry, and Backspace and Delete take one back" {
   expect entered("1 4 2 5 {home}79{backspace}8 ")[0].strands == [78, 4, 2, 5]
   expect entered("1 4 2 5 {backspace}{backspace}")[0].strands == [1, 4, 2, none]
   expect entered("1 4 2 5 {home}{delete}")[0].strands == [none, 4, 2, 5]
+}
+
+test "Shift-Tab steps back into the row above, and Esc drops a label that's half typed" {
+  var window = after("1 4 2 5 3 {shift_tab.repeat(3)}7 ")
+  expect window.marked_row(1) == "1 1 4 2 7"
+  window.press("25")
+  expect window.marked_row(2) == "2 25_ · · ·"
+  window.press(escape)
+  expect window.marked_row(2) == "2 3 · · ·"
+}
+
+test "a click enters the label that's being typed, and keeps the cursor's column" {
+  window = after("1 4 2 5 3 6 41{click_first_row}9 ")
+  expect window.app.form.crossings == diagram("1 4 9 5, 3 6 41 _")
 }
 
 test "a row that was begun by mistake goes away when it's cleared" {

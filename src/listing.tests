@@ -240,6 +240,24 @@ test "a selection that's far down the list is still in view after Del" {
   expect window.selected() == "k41" and window.tells("Removed k40.")
 }
 
+test "once another program has written over the notebook, the list changes nothing and won't open" {
+  var window = with_two_knots()
+  window.press("1 2 2 1 o")
+  Fs.files[path] = copy "shopping list".bytes
+  window.press("{delete}y")
+  expect window.app.notice.starts_with("Not removed, since the notebook is damaged: ")
+  expect window.tells("Not removed, since the notebook is damaged: ")
+
+  window.press("{pasted("new: 1 1 2 2")}y")
+  expect window.tells("Not added, since the notebook is damaged: ")
+  expect window.listed() == ["kink", "trefoil"]
+
+  window.press(escape)
+  window.press("o")
+  expect window.app.dialog is none and window.app.notice.starts_with("Can't read the notebook: ")
+  expect window.tells("Can't read the notebook: ") and Fs.files[path] == "shopping list"
+}
+
 test "a table that the terminal doesn't mark as a paste removes nothing" {
   var window = with_two_knots()
   before = copy Fs.files[path]
@@ -255,6 +273,14 @@ test "x in the list only gives a notice that names Del" {
   for keys in ["Enter open  Del remove  / find", "Paste add a table  Esc close"] {
     expect window.screen.contains(keys)
   }
+}
+
+test "in an empty list, x still gives its notice, and Del only takes that away" {
+  var window = after("ox")
+  expect window.screen.contains("No knots have been saved yet.")
+  expect window.tells("Press Del to remove an entry.")
+  window.press(delete)
+  expect window.screen == after("o").screen and not Fs.files.has(path)
 }
 
 test "a narrow list has each short name whole, and all of its keys" {

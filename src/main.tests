@@ -26,6 +26,15 @@ test "Ctrl-C isn't a success, and prints what wasn't saved" {
   expect main() == 130 and Stdout.out.contains("1 4 2 _, under 1st+3rd\n")
 }
 
+test "Ctrl-C prints each row with its underpass, and the label that was being typed" {
+  run_as_written()
+  Stdin.after(1s, "1 4 2 5 u3 6 41\x03")
+  expect main() == 130
+  expect Stdout.out.ends_with(
+    "These crossings weren't saved:\n1 4 2 5, under 2nd+4th\n3 6 41 _, under 1st+3rd\n"
+  )
+}
+
 test "Ctrl-C prints a saved diagram only if the notebook has since lost it" {
   run_as_written()
   is_lost = each(false, true)

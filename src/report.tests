@@ -4,7 +4,7 @@ import system { FakeDisk }
 import ./samples {
   SketchSize, keys_for, kink, relabeled, separate_kinks, sketch, trefoil, twisted_pair,
 }
-import ./window { Window, after, delete, down, end, home, page_down, pasted, up, words_on }
+import ./window { Window, after, delete, down, end, home, page_down, pasted, up }
 
 with Fs, Disk, FileInfo, FileControl = FakeDisk.new()
 
@@ -44,6 +44,16 @@ test "a crossing that was read clockwise is pointed out, and r mends it" {
 
   window.press("{home}r")
   expect window.reports("Finished") and not window.screen.contains("!")
+}
+
+test "each crossing that fits reversed has a ?, and the hint comes before the mistakes and blanks" {
+  window = after("1  2 3 1  2 3 ")
+  expect window.marked_row(1) == "?1 1 · 2 !3" and window.marked_row(2) == "?2 1 · 2 !3"
+  expect window.reports(
+    "? Was crossing 1 or 2 read clockwise? It fits reversed (r). "
+      + "! Strand 3, from crossing 1 to 2, would have to cross another. "
+      + "Still blank at crossing 1, 2"
+  )
 }
 
 test "no crossing is called the only cause while the rest use a label three times" {
@@ -172,12 +182,6 @@ const no_hints = "The ? hints are left out above 1,000 crossings."
 
 fn with_swapped_twist(count: Size) -> Window {
   after(pasted("1 0" + twisted_pair(count).trim_prefix("0 1")), (120, 24))
-}
-
-// Returns the row's number and its four entries, with their marks, if the row is in view.
-fn Window.marked_row(self, number: Int) -> Text? {
-  rows = @table_rows().map(row => words_on(row).first_items(5).join(" "))
-  rows.first_where(row => row.trim_prefix("?").starts_with("{number} "))
 }
 
 test "a swap in a small twist gives every crossing a ?" {

@@ -1,4 +1,4 @@
-// Runs two copies of the program on one simulated machine, with one notebook between them.
+// Runs several copies of the program on one simulated machine, where they may share a notebook.
 import extra/tui
 import server/scenarios { HostProcess, becomes_true, read_file, start_command }
 import ./main
@@ -10,8 +10,8 @@ fn screen(window: HostProcess) -> Text {
   pane.frame(0).text()
 }
 
-fn started() -> HostProcess {
-  window = start_command("", has_terminal: true)
+fn started(arguments: Str = "") -> HostProcess {
+  window = start_command(arguments, has_terminal: true)
   expect becomes_true(5s, () => screen(window).contains("Crossings"))
   window
 }
@@ -57,5 +57,23 @@ test "of two tables that are added at the same time, neither replaces the other'
 
     expect read_file("notebook.json") is some(saved)
       and [`"one"`, `"two"`, `"both"`].all(name => saved.contains(name))
+  })
+}
+
+test "a notebook that's named as an argument is only seen by copies that name it" with scenarios {
+  scenarios.run(main.main, autostart: false, () => {
+    first = started("links.json")
+    first.type_text("4 1 3 2 2 3 1 4sHopf\rq")
+    expect first.wait_for_exit(5s) == 0
+    expect read_file("notebook.json") is none
+    expect read_file("links.json")
+      == `{"knots":{"Hopf":[{"strands":[4,1,3,2],"under":"first_and_third"},`
+        + `{"strands":[2,3,1,4],"under":"first_and_third"}]}}`
+        + "\n"
+
+    (arguments, listed) = each(("links.json", "Hopf  "), ("", "No knots have been saved yet."))
+    again = started(arguments)
+    again.type_text("o")
+    expect becomes_true(5s, () => screen(again).contains(listed))
   })
 }

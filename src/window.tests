@@ -8,6 +8,7 @@ import ./view
 
 pub const path = "notebook.json"
 pub const escape = "\x1b"
+pub const shift_tab = "\x1b[Z"
 pub const up = "\x1b[A"
 pub const down = "\x1b[B"
 pub const right = "\x1b[C"
@@ -85,6 +86,12 @@ pub fn Window.table_rows(self) -> List<Text> {
   lines = @screen.lines()
   bottom = lines.find_where(line => line.starts_with("╰")) else panic("the table has no border")
   lines[1..bottom].map(line => line.cut_text("││").0.trim_prefix("│"))
+}
+
+// Returns the row's number and its four entries, with their marks, if the row is in view.
+pub fn Window.marked_row(self, number: Int) -> Text? {
+  rows = @table_rows().map(row => words_on(row).first_items(5).join(" "))
+  rows.first_where(row => row.trim_prefix("?").starts_with("{number} "))
 }
 
 // Returns the rows of the report that are in view, beside the table or below it. No dialog may be
