@@ -2,6 +2,7 @@
 // along with the code.
 import extra/term_ui as ui
 import extra/tui { Style }
+import ./key_line
 
 const wheel_rows = 3
 
@@ -24,7 +25,7 @@ pub fn show(words: [Text], top: Size) -> Size {
     ui.label("PD code{if last_top > 0 { extent } else { "" }}", style: Style { bold: true })
     for row in in_view { ui.label(row) }
     ui.spacer()
-    ui.label("↑↓ scroll  Shift-drag select  Esc close", style: Style { dim: true })
+    key_line.show("↑↓ scroll  Shift-drag select  Esc close")
   }))
 
   scrolled

@@ -4,10 +4,10 @@ import extra/tui { Key, Style }
 import ./app { App }
 import ./dialogs
 import ./form_view
+import ./key_line
 import ./report { Line, Tone }
 
 const scroll_rows = 8
-const main_keys = "0-9 label  Space next  u under  z undo  s save  o open  n new  ? help  q quit"
 
 // The longest label in parentheses, with the panel's border, padding and scrollbar.
 const min_report_width = 28
@@ -79,24 +79,11 @@ fn show_panels(edit app: App, form_width: Size, report_width: Size) {
 // A notice always gets its first row, and only takes others that the panels can spare and that
 // the notebook's list doesn't cover.
 fn show_footer(app: App, columns: Size, rows: Size, panel_rows: Size) {
-  if app.notice.is_empty() {
-    return ui.label(key_summary(columns), style: Style { dim: true })
-  }
+  if app.notice.is_empty() { return key_line.show(key_line.for_form(columns)) }
 
   uncovered = if app.dialog is some(:browsing(_)) { dialogs.rows_below_list(rows) } else { rows }
   most_rows = max(min(rows - panel_rows, uncovered), 1)
   ui.column(height: :at_most(most_rows), () => ui.text(app.notice, style: Style { bold: true }))
-}
-
-// Keys that don't fit are left out from the end, except the help's, which leads to all the others.
-fn key_summary(columns: Size) -> Text {
-  var shown = main_keys.split_text("  ").list()
-  while shown.join("  ").size > columns {
-    last = shown.find_last_where(key => key != "? help") else break
-    _ = shown.remove(last)
-  }
-
-  shown.join("  ")
 }
 
 // The panel would cut a long title at its end, so the name is shortened here.
