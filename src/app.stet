@@ -64,8 +64,8 @@ pub type App {
   pub readonly has_quit: Bool = false,
   // A line that's shown until the next key.
   pub notice: Text = "",
-  // Whether the last key was a comma in the form, in which case a Space does nothing.
-  pub is_after_comma: Bool = false,
+  // Whether the form's last input was a comma. Only `form_keys.handle` reads or sets it.
+  pub was_comma: Bool = false,
   // Text that's waiting for main to send it to the terminal's clipboard.
   pub to_copy: Text? = none,
 }
@@ -111,11 +111,6 @@ pub fn App.type_digit(edit self, digit: Int) {
   @change_form(form => form.type_digit(digit)) catch _ {
     @notice = "That number is too large for a label."
   }
-}
-
-pub fn App.type_comma(edit self) {
-  if @form.typed is not none { @change_form(form => form.next()) }
-  @is_after_comma = true
 }
 
 // This goes by the notebook as it was last read. Before discarding work, ask `would_lose_work`.

@@ -5,6 +5,7 @@ import ./app { App, Dialog, Listing, Saved }
 import ./catalog { Entry }
 import ./code_view
 import ./help
+import ./input
 import ./key_line
 
 // How much of the screen's height the notebook's list takes.
@@ -116,12 +117,11 @@ fn entry_keys(edit app: App, entry: Entry, listing: Listing) {
   if ui.is_pressed(:enter) { app.ask_to_leave(:open(chosen)) }
 
   // No character may do this, since a paste that the terminal doesn't mark arrives as keys.
-  if ui.is_pressed(:delete) or is_backspace_pressed() { app.dialog = :removing(chosen, listing) }
-}
-
-// Some terminals send Backspace as Ctrl-H.
-fn is_backspace_pressed() -> Bool {
-  ui.is_pressed(:backspace) or ui.is_pressed(:char('h'), mods: :ctrl)
+  ui.on_event(event => {
+    if input.of(event) is not :key(:delete | :backspace) { return false }
+    app.dialog = :removing(chosen, listing)
+    true
+  })
 }
 
 fn ask_to_remove(edit app: App, entry: Saved, take listing: Listing) {

@@ -1,9 +1,11 @@
-// What the screen shows, and what each key does.
+// Lays out the screen, and hands each key to the form unless a dialog is open.
 import extra/term_ui as ui
-import extra/tui { Key, Style }
+import extra/tui { Style }
 import ./app { App }
 import ./dialogs
+import ./form_keys
 import ./form_view
+import ./input
 import ./key_line
 import ./report { Line, Tone }
 
@@ -30,15 +32,8 @@ table style_of(tone: Tone) -> Style {
 // This runs again after every key, so the state may only change inside a handler.
 pub fn show(edit app: App) {
   ui.intercept_keys(event => {
-    is_after_comma = replace(edit app.is_after_comma, false)
-    match event {
-      :key(key, mods) => press(edit app, key, mods, is_after_comma)
-      :paste(text) if app.dialog is none => {
-        app.paste_code(text)
-        true
-      }
-      else => false
-    }
+    if event is :key(_, _) { app.notice.clear() }
+    app.dialog is none and form_keys.handle(edit app, input.of(event))
   })
 
   ui.with_size((columns, rows) => {
@@ -59,10 +54,7 @@ pub fn show(edit app: App) {
 fn show_panels(edit app: App, form_width: Size, report_width: Size) {
   ui.panel("Crossings, counterclockwise", width: :fixed(form_width), () => {
     row = form_view.show(app.form, app.findings.mistakes)
-    if row != app.form.row {
-      app.change_form(form => form.move_to(row, form.column))
-      app.is_after_comma = false
-    }
+    if row != app.form.row { _ = form_keys.handle(edit app, :select_row(row)) }
   })
 
   heading = title(app, report_width)
@@ -107,47 +99,6 @@ fn turn_page(event: tui.Event, rows: Size) -> Bool {
   match event {
     :key(:page_up, :plain) => ui.scroll_by("report", -rows)
     :key(:page_down, :plain) => ui.scroll_by("report", rows)
-    else => return false
-  }
-
-  true
-}
-
-// Returns whether the key means anything to the form.
-fn press(edit app: App, key: Key, mods: tui.Mods, is_after_comma: Bool) -> Bool {
-  app.notice.clear()
-  if app.dialog is not none { return false }
-  if key is :tab and mods is :shift {
-    app.change_form(form => form.previous())
-    return true
-  }
-
-  // Some terminals send Backspace as Ctrl-H.
-  if key is :char('h') and mods is :ctrl { return press(edit app, :backspace, :plain, false) }
-  if mods is not :plain { return false }
-  match key {
-    :char(char) if char.to_digit(10) is some(digit) => app.type_digit(digit)
-    :char(',') => app.type_comma()
-    :char(' ') if is_after_comma => {}
-    :char(' ') | :enter | :tab | :right => app.change_form(form => form.next())
-    :left => app.change_form(form => form.previous())
-    :up => app.change_form(form => form.move_to(form.row - 1, form.column))
-    :down => app.change_form(form => form.move_to(form.row + 1, form.column))
-    :home => app.change_form(form => form.move_to(0, 0))
-    :end => app.change_form(form => form.move_to(Int.max_value(), 0))
-    :backspace => app.change_form(form => form.backspace())
-    :delete => app.change_form(form => form.clear_entry())
-    :char('u') => app.change_form(form => form.switch_under())
-    :char('r') => app.change_form(form => form.reverse_crossing())
-    :char('x') => app.change_form(form => form.remove_crossing())
-    :char('z') => app.undo()
-    :escape => app.change_form(form => form.discard_typed())
-    :char('?') => app.dialog = :help
-    :char('c') => app.show_code()
-    :char('s') => app.ask_for_name()
-    :char('o') => app.browse()
-    :char('n') => app.ask_to_leave(:start_new)
-    :char('q') => app.ask_to_leave(:quit)
     else => return false
   }
 
