@@ -21,11 +21,11 @@ fn examine(crossings: [Crossing], entries: [Entry]) -> Frozen<Findings> {
   Frozen.of(Findings { report: report.lines(crossings, found, entries), mistakes: found })
 }
 
-// A diagram under its name in the notebook.
-pub data Saved { name: Name, crossings: List<Crossing> }
+// An entry of the notebook as the user saw it, which the file may no longer have.
+pub data NamedDiagram { name: Name, crossings: List<Crossing> }
 
 // The ways to leave the diagram that's in the form.
-pub type Departure = quit | start_new | open(Saved) | paste(Frozen<List<Crossing>>)
+pub type Departure = quit | start_new | open(NamedDiagram) | paste(Frozen<List<Crossing>>)
 
 // The notebook's list. `selected` is a row among those that the search leaves.
 pub data Listing { selected: Size = 0, search: Text = "", is_typing: Bool = false }
@@ -40,10 +40,10 @@ pub fn Listing.reselect(edit self, entries: [Entry], name: Str) {
 pub type Dialog =
   | help
   | naming(Text)
-  | replacing(Saved)
+  | replacing(NamedDiagram)
   | browsing(Listing)
   | adding(Frozen<Knots>, back_to: Listing)
-  | removing(Saved, back_to: Listing)
+  | removing(NamedDiagram, back_to: Listing)
   | discarding(Departure)
   | code(words: Frozen<List<Text>>, top: Size)
 
@@ -59,7 +59,7 @@ pub type App {
   // Goes up whenever the diagram changes, an entry is opened or a new knot is started or pasted.
   pub readonly revision: Int = 0,
   // The entry that the form was opened from or last saved as.
-  pub readonly saved: Saved? = none,
+  pub readonly saved: NamedDiagram? = none,
   pub dialog: Dialog? = none,
   pub readonly has_quit: Bool = false,
   // A line that's shown until the next key.
@@ -87,22 +87,31 @@ fn App.use_notebook(edit self, book: Notebook) {
   @findings = examine(@form.crossings, @entries.value)
 }
 
-pub fn App.change_form<E>(edit self, change: fn(edit Form) fails E) {
-  var before = copy @form
-  change(edit @form)
-  if @form.crossings == before.crossings { return }
-  before.discard_typed()
-  @history.push(Frozen.of(before))
+// Begins a new revision with this form, and returns the one that it replaces.
+fn App.revise(edit self, take form: Form) -> Form {
+  replaced = replace(edit @form, form)
   @revision += 1
   @findings = examine(@form.crossings, @entries.value)
+  replaced
+}
+
+pub fn App.change_form<E>(edit self, change: fn(edit Form) fails E) {
+  var changed = copy @form
+  change(edit changed)
+  if changed.crossings == @form.crossings {
+    @form = changed
+    return
+  }
+
+  var before = @revise(changed)
+  before.discard_typed()
+  @history.push(Frozen.of(before))
 }
 
 pub fn App.undo(edit self) {
   if @form.typed is not none { return @form.discard_typed() }
   earlier = @history.pop() else return @notice.add("There's nothing to undo.")
-  @form = earlier.value
-  @revision += 1
-  @findings = examine(@form.crossings, @entries.value)
+  _ = @revise(earlier.value)
 }
 
 pub fn App.type_digit(edit self, digit: Int) {
@@ -144,24 +153,38 @@ pub fn App.save_as(edit self, typed_name: Str) {
 
 pub fn App.save(edit self, name: Name, replacing: List<Crossing>?) {
   @dialog = none
-  updated = storage.update(
-    @notebook_path,
-    book => book.put(name, @form.crossings, replacing),
-  ) catch e {
-    match e {
-      Conflict(conflict) => if @read_notebook() {
-        @dialog = :replacing(Saved { name, crossings: conflict.found })
-      }
-      io.Error(problem) => @notice = "Not saved: {problem}"
-      json.Error(problem) => @notice = "Not saved, since the notebook is damaged: {problem}"
+  entry = NamedDiagram { name, crossings: @form.crossings }
+  is_saved = @change_notebook(
+    "Not saved",
+    book => book.put(name, entry.crossings, replacing),
+  ) catch Conflict { found } {
+    if @read_notebook() {
+      @dialog = :replacing(NamedDiagram { name, crossings: found })
     }
 
     return
   }
 
-  @use_notebook(updated)
-  @saved = Saved { name, crossings: @form.crossings }
+  if not is_saved { return }
+  @saved = entry
   @notice = "Saved as {name}."
+}
+
+// Changes the notebook's file, and takes up the result. If the file can't be read or written, it
+// says why in a notice that begins with `refusal`, and returns false.
+fn App.change_notebook<E>(edit self, refusal: Str, change: fn(edit Notebook) fails E) -> Bool {
+  updated = storage.update(@notebook_path, change) catch e {
+    @notice = match e {
+      io.Error(problem) => "{refusal}: {problem}"
+      json.Error(problem) => "{refusal}, since the notebook is damaged: {problem}"
+      else => fail e
+    }
+
+    return false
+  }
+
+  @use_notebook(updated)
+  true
 }
 
 // Reads the notebook again, since another copy of the program may have changed it. If it can't, it
@@ -181,24 +204,19 @@ pub fn App.browse(edit self) {
   if @read_notebook() { @dialog = :browsing(Listing {}) }
 }
 
-pub fn App.remove(edit self, entry: Saved) {
-  updated = storage.update(
-    @notebook_path,
+pub fn App.remove(edit self, entry: NamedDiagram) {
+  is_removed = @change_notebook(
+    "Not removed",
     book => book.remove(entry.name, entry.crossings),
-  ) catch e {
-    match e {
-      Conflict(_) => if @read_notebook() {
-        @notice = "Not removed, since {entry.name} has just been changed."
-      }
-      io.Error(problem) => @notice = "Not removed: {problem}"
-      json.Error(problem) => @notice = "Not removed, since the notebook is damaged: {problem}"
+  ) catch Conflict(_) {
+    if @read_notebook() {
+      @notice = "Not removed, since {entry.name} has just been changed."
     }
 
-    return
+    false
   }
 
-  @use_notebook(updated)
-  @notice = "Removed {entry.name}."
+  if is_removed { @notice = "Removed {entry.name}." }
 }
 
 pub fn App.paste_table(edit self, pasted: Str, back_to: Listing) {
@@ -216,16 +234,7 @@ pub fn App.add_table(edit self, knots: Knots) {
   claim @form == old @form
 
   var tally = Tally {}
-  updated = storage.update(@notebook_path, book => tally = book.add_all(knots)) catch e {
-    @notice = match e {
-      io.Error(problem) => "Not added: {problem}"
-      json.Error(problem) => "Not added, since the notebook is damaged: {problem}"
-    }
-
-    return
-  }
-
-  @use_notebook(updated)
+  if not @change_notebook("Not added", book => tally = book.add_all(knots)) { return }
   first_taken = if tally.taken.first() is some(name) { " ({name})" } else { "" }
   @notice = "Added: {tally.added}. Already there: {tally.already_there}. "
     + "Taken: {tally.taken.size}{first_taken}."
@@ -270,10 +279,8 @@ pub fn App.leave(edit self, departure: Departure) {
 }
 
 // The history goes too, or an undo and a save would put one knot under another's name.
-fn App.start_from(edit self, crossings: [Crossing], entry: Saved?) {
-  @form = Form.new(crossings)
+fn App.start_from(edit self, crossings: [Crossing], entry: NamedDiagram?) {
+  _ = @revise(Form.new(crossings))
   @saved = entry
   @history.clear()
-  @revision += 1
-  @findings = examine(@form.crossings, @entries.value)
 }

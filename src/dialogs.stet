@@ -1,7 +1,7 @@
 // The questions that are asked over the form, and their keys.
 import extra/term_ui as ui
 import extra/tui { Style }
-import ./app { App, Dialog, Listing, Saved }
+import ./app { App, Dialog, Listing, NamedDiagram }
 import ./catalog { Entry }
 import ./code_view
 import ./help
@@ -113,7 +113,7 @@ fn search_row(edit listing: Listing) -> Bool {
 }
 
 fn entry_keys(edit app: App, entry: Entry, listing: Listing) {
-  chosen = Saved { name: entry.name, crossings: entry.crossings }
+  chosen = NamedDiagram { name: entry.name, crossings: entry.crossings }
   if ui.is_pressed(:enter) { app.ask_to_leave(:open(chosen)) }
 
   // No character may do this, since a paste that the terminal doesn't mark arrives as keys.
@@ -124,7 +124,7 @@ fn entry_keys(edit app: App, entry: Entry, listing: Listing) {
   })
 }
 
-fn ask_to_remove(edit app: App, entry: Saved, take listing: Listing) {
+fn ask_to_remove(edit app: App, entry: NamedDiagram, take listing: Listing) {
   question = "Remove {entry.name} from the notebook?"
   if not confirm(edit app, question, then: :browsing(listing)) { return }
   app.remove(entry)
