@@ -6,6 +6,7 @@ import ./catalog { Entry }
 import ./crossing { Crossing }
 import ./form { Form }
 import ./knot_table
+import ./listing { Listing }
 import ./mistakes { Mistakes }
 import ./notebook { Conflict, Knots, Name, Notebook, Tally }
 import ./numbering
@@ -26,16 +27,6 @@ pub data NamedDiagram { name: Name, crossings: List<Crossing> }
 
 // The ways to leave the diagram that's in the form.
 pub type Departure = quit | start_new | open(NamedDiagram) | paste(Frozen<List<Crossing>>)
-
-// The notebook's list. `selected` is a row among those that the search leaves.
-pub data Listing { selected: Size = 0, search: Text = "", is_typing: Bool = false }
-
-// Selects the entry with this name, or if that has gone, the same row, or else the last.
-pub fn Listing.reselect(edit self, entries: [Entry], name: Str) {
-  rows = catalog.search(entries, @search)
-  @selected = rows.find_where(position => entries[position].name == name)
-    else min(@selected, max(rows.size - 1, 0))
-}
 
 pub type Dialog =
   | help
@@ -204,7 +195,7 @@ pub fn App.browse(edit self) {
   if @read_notebook() { @dialog = :browsing(Listing {}) }
 }
 
-pub fn App.remove(edit self, entry: NamedDiagram) {
+pub fn App.remove(edit self, entry: NamedDiagram, take back_to: Listing) {
   is_removed = @change_notebook(
     "Not removed",
     book => book.remove(entry.name, entry.crossings),
@@ -217,6 +208,10 @@ pub fn App.remove(edit self, entry: NamedDiagram) {
   }
 
   if is_removed { @notice = "Removed {entry.name}." }
+
+  // The notebook may have been read again, and another copy of the program may have moved its rows.
+  back_to.reselect(@entries.value, entry.name)
+  @dialog = :browsing(back_to)
 }
 
 pub fn App.paste_table(edit self, pasted: Str, back_to: Listing) {
@@ -230,9 +225,10 @@ pub fn App.paste_table(edit self, pasted: Str, back_to: Listing) {
   @dialog = :adding(Frozen.of(knots), back_to)
 }
 
-pub fn App.add_table(edit self, knots: Knots) {
+pub fn App.add_table(edit self, knots: Knots, back_to: Listing) {
   claim @form == old @form
 
+  @dialog = :browsing(back_to)
   var tally = Tally {}
   if not @change_notebook("Not added", book => tally = book.add_all(knots)) { return }
   first_taken = if tally.taken.first() is some(name) { " ({name})" } else { "" }

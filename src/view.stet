@@ -7,6 +7,7 @@ import ./form_keys
 import ./form_view
 import ./input
 import ./key_line
+import ./list_view
 import ./report { Line, Tone }
 
 const scroll_rows = 8
@@ -73,7 +74,7 @@ fn show_panels(edit app: App, form_width: Size, report_width: Size) {
 fn show_footer(app: App, columns: Size, rows: Size, panel_rows: Size) {
   if app.notice.is_empty() { return key_line.show(key_line.for_form(columns)) }
 
-  uncovered = if app.dialog is some(:browsing(_)) { dialogs.rows_below_list(rows) } else { rows }
+  uncovered = if app.dialog is some(:browsing(_)) { list_view.rows_below(rows) } else { rows }
   most_rows = max(min(rows - panel_rows, uncovered), 1)
   ui.column(height: :at_most(most_rows), () => ui.text(app.notice, style: Style { bold: true }))
 }
