@@ -10,17 +10,18 @@ pub const max_crossings_for_hints = 1000
 
 pub data Overused { label: Label, ends: List<End> }
 
+// What may be the cause, when a strand is blocked.
+pub type Hint =
+  | read_clockwise(List<Size>)  // Reversing any of these crossings would leave no mistake at all.
+  | suspects(List<Size>)        // Removing any of these would.
+  | too_large                   // The diagram is too large to look for them.
+
 pub data Mistakes {
   overused: List<Overused>,
   blocked: List<Blocked>,
   // The ends of both. Every end of the diagram is looked up here, and thousands may be blamed.
   blamed: Set<End>,
-  // If a strand is blocked, the crossings without which there would be no mistake at all.
-  suspects: List<Size>,
-  // Those of the suspects that fit when they're read the other way round.
-  reversed: List<Size>,
-  // A strand is blocked, but the diagram is too large to look for suspects.
-  is_too_large_for_hints: Bool,
+  hint: Hint?,
 }
 
 pub fn find(crossings: [Crossing]) -> Mistakes {
@@ -38,22 +39,22 @@ pub fn find(crossings: [Crossing]) -> Mistakes {
   proof nothing_to_blame(crossings, joined.mates)
 
   (overused, blocked) = (overused_labels(crossings), flatness.blocked_strands(joined))
-  is_too_large_for_hints = not blocked.is_empty() and crossings.size > max_crossings_for_hints
-  suspects: List<Size> = if is_too_large_for_hints {
-    []
-  } else {
-    // The wiring leaves out labels that are used too often, so it only narrows the search.
-    flatness.suspects(joined).filter(index => fits_without(crossings, index))
-  }
+  hint = if blocked.is_empty() { none } else { find_hint(crossings, joined) }
+  Mistakes { blamed: blamed_ends(overused, blocked), overused, blocked, hint }
+}
 
-  Mistakes {
-    blamed: blamed_ends(overused, blocked),
-    overused,
-    blocked,
-    reversed: suspects.filter(index => fits_reversed(crossings, index)),
-    suspects,
-    is_too_large_for_hints,
-  }
+// Reading a crossing clockwise is such an easy slip that it's preferred to other explanations.
+fn find_hint(crossings: [Crossing], joined: Wiring) -> Hint? {
+  if crossings.size > max_crossings_for_hints { return :too_large }
+  suspects = find_suspects(crossings, joined)
+  reversed = suspects.filter(index => fits_reversed(crossings, index))
+  if not reversed.is_empty() { return :read_clockwise(reversed) }
+  if suspects.is_empty() { none } else { :suspects(suspects) }
+}
+
+// The wiring leaves out labels that are used too often, so it only narrows the search.
+fn find_suspects(crossings: [Crossing], joined: Wiring) -> List<Size> {
+  flatness.suspects(joined).filter(index => fits_without(crossings, index))
 }
 
 spec fn can_be_finished(crossings: [Crossing]) -> Bool {
@@ -123,9 +124,12 @@ pub fn Mistakes.is_empty(self) -> Bool { @overused.is_empty() and @blocked.is_em
 
 pub fn Mistakes.blames(self, end: End) -> Bool { @blamed.has(end) }
 
-// Reading a crossing clockwise is such an easy slip that it's preferred to other explanations.
+// The crossings that get a ? in the form.
 pub fn Mistakes.likely_crossings(self) -> [Size] {
-  if @reversed.is_empty() { @suspects } else { @reversed }
+  match @hint {
+    some(:read_clockwise(crossings) | :suspects(crossings)) => crossings
+    some(:too_large) | none => []
+  }
 }
 
 proof fn nothing_to_blame(crossings: [Crossing], so_far: [Int]) {

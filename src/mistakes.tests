@@ -56,11 +56,22 @@ test "a hint is given exactly when following it leaves no mistake" (size: Sketch
   crossings = miscopied(recopied(sketch(size, seed), seed), seed)
   found = find(crossings)
   has_blocked = not found.blocked.is_empty()
+  var removable = List<Size>(), reversible = List<Size>()
   for index in 0..size {
     var removed = copy crossings, reversed = copy crossings
     _ = removed.remove(index)
     reversed[index].reverse()
-    expect found.suspects.has(index) == (has_blocked and find(removed).is_empty())
-    expect found.reversed.has(index) == (has_blocked and find(reversed).is_empty())
+    if has_blocked and find(removed).is_empty() { removable.push(index) }
+    if has_blocked and find(reversed).is_empty() { reversible.push(index) }
+  }
+
+  // The suspects have to be right even where a reversal is the better hint.
+  expect find_suspects(crossings, Wiring.of(crossings)) == removable
+  if not reversible.is_empty() {
+    expect found.hint == :read_clockwise(reversible)
+  } else if not removable.is_empty() {
+    expect found.hint == :suspects(removable)
+  } else {
+    expect found.hint is none
   }
 }

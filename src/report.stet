@@ -4,7 +4,7 @@ import ./catalog { Entry, PossibleMatch }
 import ./crossing { Crossing }
 import ./flatness { Blocked }
 import ./jones { Jones }
-import ./mistakes { Mistakes }
+import ./mistakes { Hint, Mistakes }
 import ./results { Results }
 import ./tracing
 import ./wiring { End, Wiring, crossing_of, label_at, opposite }
@@ -74,17 +74,7 @@ fn match_lines(matches: [PossibleMatch]) -> List<Line> {
 fn mistake_lines(crossings: [Crossing], found: Mistakes) -> List<Line> {
   if found.is_empty() { return [Line { text: "Not finished, and flat so far." }] }
   var lines: List<Line> = [Line { text: "This can't be a flat drawing.", tone: :bad }]
-  if not found.reversed.is_empty() {
-    text = "? Was crossing {numbers(found.reversed, " or ")} read clockwise? It fits reversed (r)."
-    lines.push(Line { text, tone: :hint })
-  } else if not found.suspects.is_empty() {
-    text = "? The rest fit without crossing {numbers(found.suspects, " or ")}."
-    lines.push(Line { text, tone: :hint })
-  } else if found.is_too_large_for_hints {
-    limit = mistakes.max_crossings_for_hints.with_commas()
-    lines.push(Line { text: "The ? hints are left out above {limit} crossings.", tone: :muted })
-  }
-
+  if found.hint is some(hint) { lines.push(hint_line(hint)) }
   for overused in found.overused {
     places = numbers(overused.ends.map(end => crossing_of(end)), ", ")
     text = "! Strand {overused.label} is used {overused.ends.size} times, at crossings {places}."
@@ -92,6 +82,23 @@ fn mistake_lines(crossings: [Crossing], found: Mistakes) -> List<Line> {
   }
 
   lines + found.blocked.map(strand => Line { text: blocked_text(crossings, strand), tone: :bad })
+}
+
+fn hint_line(hint: Hint) -> Line {
+  match hint {
+    :read_clockwise(indexes) => Line {
+      text: "? Was crossing {numbers(indexes, " or ")} read clockwise? It fits reversed (r).",
+      tone: :hint,
+    }
+    :suspects(indexes) => Line {
+      text: "? The rest fit without crossing {numbers(indexes, " or ")}.",
+      tone: :hint,
+    }
+    :too_large => {
+      limit = mistakes.max_crossings_for_hints.with_commas()
+      Line { text: "The ? hints are left out above {limit} crossings.", tone: :muted }
+    }
+  }
 }
 
 fn blocked_text(crossings: [Crossing], strand: Blocked) -> Text {
