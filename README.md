@@ -115,7 +115,7 @@ Outside the bracket, overflow is checked at run time, so the count of colorings 
 |-|-|
 | crossing, wiring | A diagram as it's entered, and with its labels taken off |
 | tracing, flatness, rings, groups, mistakes | Loops and regions, and what can't be drawn |
-| polynomial, bracket, colorings, results, writhe, jones | The results |
+| polynomial, bracket, colorings, results, signs, jones | The results |
 | sphere, kauffman, coloring_rules | The definitions of a flat drawing, the bracket and a coloring that the claims compare with. Read these, and the top of groups, to judge the proofs |
 | euler, skein, sums, elimination, renumbering | Proofs alone: of flatness, the bracket (two), the colorings, and that labels don't matter |
 | pd_code, knot_table, numbering | Codes and tables as text, and the tables' way of numbering strands |

@@ -6,9 +6,10 @@ import ./crossing { Crossing }
 import ./flatness
 import ./kauffman
 import ./polynomial { Polynomial, exact }
+import ./signs
 import ./sphere
-import ./tracing { Loop }
-import ./wiring { Wiring, crossing_of, opposite, turned }
+import ./tracing
+import ./wiring { Wiring }
 
 pub data Results {
   loops: Size,
@@ -45,7 +46,7 @@ spec fn are_exact(known: Results, joined: Wiring) -> Bool {
     and every power: Int {
       exact(known.bracket, power) == kauffman.coefficient(joined.mates, joined.unders, power)
     }
-    and any writhe: Int { is_untwisted(known.normalized, known.bracket, writhe) }
+    and any self_writhe: Int { is_untwisted(known.normalized, known.bracket, self_writhe) }
 }
 
 // `normalized` is `drawn` times (-A^3)^-writhe.
@@ -67,9 +68,9 @@ fn of_wiring(joined: Wiring) -> Outcome {
   if joined.crossing_count() > bracket.max_crossings { return :too_large }
 
   loops = tracing.loops(joined)
-  writhe = loops.sum(each => self_writhe(joined, each))
+  self_writhe = signs.self_writhe(joined, loops)
   drawn_bracket = bracket.of(joined)
-  normalized = untwisted(drawn_bracket, writhe)
+  normalized = untwisted(drawn_bracket, self_writhe)
   :known(Results {
     loops: loops.size,
     colorings: colorings.count(joined),
@@ -78,26 +79,13 @@ fn of_wiring(joined: Wiring) -> Outcome {
   })
 }
 
+// The self-writhe gives the normalized bracket, and the writhe gives the Jones polynomial.
 pub fn untwisted(drawn: Polynomial, writhe: Int) -> Polynomial {
   claim is_untwisted(result, drawn, writhe)
 
   var normalized = polynomial.zero()
   normalized.add_multiple(drawn, if writhe % 2 == 0 { 1 } else { -1 }, -3 * writhe)
   normalized
-}
-
-// Adds up the signs of the crossings at which a loop meets itself. Those where two loops meet are
-// left out, since their signs depend on which way each is traced, and the entries don't say.
-fn self_writhe(joined: Wiring, traced: Loop) -> Int {
-  var writhe = 0
-  for entry in traced.entries {
-    under = joined.under_end(crossing_of(entry))
-    if entry == under or entry == opposite(under) { continue }
-    if traced.entries.has(turned(entry)) { writhe += 1 }
-    if traced.entries.has(opposite(turned(entry))) { writhe -= 1 }
-  }
-
-  writhe
 }
 
 // Different knots can have the same results, so neither of these is proof that two are the same.

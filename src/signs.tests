@@ -1,7 +1,7 @@
 import ./crossing { Crossing, Label }
 import ./samples { SketchSize, Twist, closed_braid, diagram, recopied, relabeled, sketch }
 
-fn writhe_of(crossings: [Crossing]) -> Int? { of(Wiring.of(crossings)) }
+fn writhe_of(crossings: [Crossing]) -> Int? { writhe(Wiring.of(crossings)) }
 
 expect writhe_of(diagram(samples.left_trefoil)) == -3
 expect writhe_of(diagram(samples.figure_eight)) == 0
@@ -20,9 +20,9 @@ test "loops of two strands are directed by their rows, so the Hopf link has a wr
 }
 
 test "a loop through two rings has a writhe only if their signs cancel" {
-  (last_row, writhe) = each(("7 1 8 4", none), ("8 4 7 1", some(0)))
+  (last_row, expected) = each(("7 1 8 4", none), ("8 4 7 1", some(0)))
   chain = diagram("1 5 2 6, 5 3 6 2, 3 7 4 8, {last_row}")
-  expect writhe_of(chain) == writhe
+  expect writhe_of(chain) == expected
   check_writhe(chain)
 }
 
