@@ -6,7 +6,7 @@ import ./kauffman { Smoothing }
 import ./polynomial { Polynomial, exact, is_within }
 import ./skein { is_left }
 import ./sphere
-import ./sums { Sums, bulk, product }
+import ./sums { Sums, bulk, max_power, max_power_before_last, power_per_crossing, product }
 import ./wiring { End, Wiring, crossing_of, end_at, opposite, turned }
 
 // A crossing multiplies the total size of the coefficients by at most 6, and 6^24 fits in an Int.
@@ -88,7 +88,7 @@ fn add_smoothing(
 ) {
   spec step = finished.unders.size - left.size
   proved require 1 <= left.size <= finished.unders.size <= max_crossings
-  proved require is_left(mates, finished.unders, left) and is_within(sum, 5 * step)
+  proved require is_left(mates, finished.unders, left) and is_within(sum, power_per_crossing * step)
   proved require sums.are_within(next, finished, left[1..], step + 1) and next.size <= 1 << 25
   proved require sums.total_bulk(next) + sums.added_bulk(sum, mates, left, way) <= Int.max_value()
   claim sums.are_within(next, finished, left[1..], step + 1) and 1 <= next.size <= old next.size + 1
@@ -151,8 +151,8 @@ fn connect(edit mates: List<End>, first: End, second: End) -> Int {
 fn add_with_loops(edit total: Polynomial, sum: Polynomial, shift: Int, loops: Int) {
   proved require 0 <= loops <= 2
     and -1 <= shift <= 1
-    and is_within(total, 120)
-    and is_within(sum, 115)
+    and is_within(total, max_power)
+    and is_within(sum, max_power_before_last)
   proved require bulk(total) + sums.growth(bulk(sum), loops) <= Int.max_value()
   claim sums.is_added(old total, total, sum, shift, loops)
   claim never panics

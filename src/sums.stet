@@ -1,4 +1,5 @@
 // The proof that the bracket's partial sums add up to it, and fit in an Int. None of this is built.
+import ./bracket
 import ./kauffman { Smoothing, worth }
 import ./polynomial { Polynomial, exact, is_within }
 import ./skein { by_rule, can_smooth, closed, is_left, smoothed }
@@ -8,7 +9,14 @@ import ./wiring { End, Wiring }
 // Each way that the remaining ends may be joined, with the sum of the smoothings that lead to it.
 pub type Sums = Map<List<End>, Polynomial>
 
-// A crossing moves a power by 5 at most, so this is beyond all of them.
+// Smoothing a crossing moves a power by 1, and by 2 more for each of up to two loops that close.
+pub const power_per_crossing = 1 + 2 * 2
+
+// How far from 0 a sum's powers can be after the last crossing is smoothed, and just before.
+pub const max_power = power_per_crossing * bracket.max_crossings
+pub const max_power_before_last = max_power - power_per_crossing
+
+// This is well beyond `max_power`, so a sum from -far to far leaves out no term.
 const far = 200
 
 // A coefficient of a series once it's multiplied by -A^2 - A^-2 for each of up to two loops.
@@ -98,7 +106,7 @@ pub spec fn total_bulk(ways: Sums) -> Int { ways.entry_list().sum(way => bulk(wa
 
 pub spec fn are_within(ways: Sums, finished: Wiring, left: [Int], step: Int) -> Bool {
   every mates, sum in ways {
-    is_left(mates, finished.unders, left) and is_within(sum, 5 * step)
+    is_left(mates, finished.unders, left) and is_within(sum, power_per_crossing * step)
   }
 }
 
@@ -192,10 +200,12 @@ proof fn below_bulk_to(sum: Polynomial, power: Int, to: Int) {
 }
 
 pub proof fn below_bulk(sum: Polynomial) {
-  require is_within(sum, 120)
+  require is_within(sum, max_power)
   claim polynomial.is_below(sum, bulk(sum))
 
-  prove every power in -120..121 { -bulk(sum) <= exact(sum, power) <= bulk(sum) } by {
+  prove every power in -max_power..max_power + 1 {
+    -bulk(sum) <= exact(sum, power) <= bulk(sum)
+  } by {
     below_bulk_to(sum, power, far)
   }
 }
@@ -209,7 +219,7 @@ proof fn bulk_of_added(
   to: Int,
 ) {
   require is_added(was, now, sum, shift, loops),
-    is_within(sum, 115),
+    is_within(sum, max_power_before_last),
     -1 <= shift <= 1,
     0 <= loops <= 2,
     -far <= to <= far
@@ -241,7 +251,7 @@ proof fn product_of_added(
   to: Int,
 ) {
   require is_added(was, now, sum, shift, loops),
-    is_within(sum, 115),
+    is_within(sum, max_power_before_last),
     -1 <= shift <= 1,
     0 <= loops <= 2,
     -far <= to <= far
@@ -278,7 +288,7 @@ proof fn whole_product(
   power: Int,
 ) {
   require is_added(was, now, sum, shift, loops),
-    is_within(sum, 115),
+    is_within(sum, max_power_before_last),
     -1 <= shift <= 1,
     0 <= loops <= 2
   claim product(now, mates, finished, left, power)
@@ -294,7 +304,7 @@ proof fn whole_product(
 
 proof fn whole_bulk(was: Polynomial, now: Polynomial, sum: Polynomial, shift: Int, loops: Int) {
   require is_added(was, now, sum, shift, loops),
-    is_within(sum, 115),
+    is_within(sum, max_power_before_last),
     -1 <= shift <= 1,
     0 <= loops <= 2
   claim bulk(now) <= bulk(was) + growth(bulk(sum), loops)
@@ -422,7 +432,7 @@ pub proof fn one_of_them(
   step: Int,
 ) {
   require is_sum_for(ways, mates, was), are_within(ways, finished, left, step)
-  claim bulk(was) <= total_bulk(ways) and is_within(was, 5 * step)
+  claim bulk(was) <= total_bulk(ways) and is_within(was, power_per_crossing * step)
 
   if not ways.has(mates) { same_bulk(was, -far, far) }
 }
@@ -443,8 +453,8 @@ pub proof fn adding(
   require is_sum_for(before, mates, was),
     identical(after.entry_list(), map_with_entry(before.entry_list(), mates, now))
   require is_added(was, now, sum, shift, loops), -1 <= shift <= 1, 0 <= loops <= 2, 0 <= step < 24
-  require is_within(sum, 5 * step), is_within(was, 5 * step + 5)
-  claim is_within(now, 5 * step + 5)
+  require is_within(sum, power_per_crossing * step), is_within(was, power_per_crossing * (step + 1))
+  claim is_within(now, power_per_crossing * (step + 1))
   claim total_bulk(after) <= total_bulk(before) + growth(bulk(sum), loops)
   claim every power: Int {
     total(after, finished, left, power)
